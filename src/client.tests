@@ -1,0 +1,59 @@
+// A Z39.50 client for the tests. It shares no code with the server, so that a slip in the server's
+// BER can't cancel itself out. A tag is written as its bytes, so 0xbf30 is [48], constructed.
+import codec
+
+pub fn hex(text: Str) -> List<u8> {
+  codec.from_hex(text.replace(" ", "")) else panic("that's hex")
+}
+
+pub fn element(tag: Int, contents: [u8]) -> List<u8> {
+  tag_bytes = u32(tag).be_bytes()[..].filter(byte => byte != 0)
+  concat([tag_bytes, [0x84], u32(contents.size).be_bytes(), contents])
+}
+
+pub fn number(tag: Int, value: Int) -> List<u8> { element(tag, u64.wrap(value).be_bytes()) }
+
+pub fn close_request(reference: [u8] = []) -> List<u8> {
+  element(0xbf30, reference + number(0x9f8153, 0))
+}
+
+// An element of a response. Its size includes its header.
+pub data Node { tag: Int, size: Int, contents: List<u8> }
+
+pub fn parse(bytes: [u8]) -> List<Node> {
+  var nodes = List<Node>(), at = 0
+  while at < bytes.size {
+    start = at
+    if bytes[at] % 32 == 31 {
+      at += if bytes[at + 1] >= 128 { 2 } else { 1 }
+    }
+
+    tag = unsigned(bytes[start..at + 1])
+    form = Int(bytes[at + 1])
+    length = if form < 128 { form } else { unsigned(bytes[at + 2..at + form - 126]) }
+    at += 2 + max(form - 128, 0) + length
+    nodes.push(Node { tag, size: at - start, contents: copy bytes[at - length..at] })
+  }
+
+  nodes
+}
+
+fn unsigned(bytes: [u8]) -> Int {
+  var value = 0
+  for byte in bytes { value = value * 256 + Int(byte) }
+  value
+}
+
+pub fn Node.find(self, tag: Int) -> Node? { parse(@contents).first_where(node => node.tag == tag) }
+
+pub fn Node.at(self, tag: Int) -> Node { @find(tag) else panic("no {tag.hex(2)} in {@tag.hex(2)}") }
+
+pub fn Node.int(self, tag: Int) -> Int {
+  contents = @at(tag).contents
+  if contents[0] >= 128 { panic("the server sends no negative numbers") }
+  unsigned(contents)
+}
+
+pub fn Node.close_reason(self) -> Int? {
+  if @tag == 0xbf30 { @int(0x9f8153) } else { none }
+}

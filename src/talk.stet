@@ -1,0 +1,52 @@
+// Handles one connection: it reads each message, and sends the response.
+import net
+import tasks
+import server/listener
+import ./ber
+import ./request { Request, max_request_size }
+import ./response { Ending }
+
+pub const options: listener.Options = listener.Options {
+  idle_timeout: 15m,  // A researcher reads and thinks between requests.
+  request_read_timeout: 30s,
+  shutdown_timeout: 4s,
+  files_per_connection: 0,
+  limits: tasks.Limits { cpu: :per_slice(10s), memory: 16 << 20 },
+}
+
+pub fn handle_connection(edit connection: listener.Connection) {
+  connection.mark_idle()  // A shutdown doesn't wait for a connection that is between requests.
+  next = read_request(edit connection) catch Ending(ending) {
+    return connection.send(response.close(none, ending))
+  }
+
+  ending: Ending = if next.operation is :close { :finished } else { :unsupported }
+  connection.send(response.close(next.reference_id, ending))
+}
+
+fn read_request(edit connection: listener.Connection) -> Request {
+  var framer = ber.Framer.new()
+  loop {
+    end = framer.find_end(connection.buffered()) catch _ { fail Ending.malformed }
+    if framer.least_size > max_request_size { fail Ending.too_long }
+    if end is some(size) {
+      message = connection.read_exact(size)
+      return request.decode(message) catch _ { fail Ending.malformed }
+    }
+
+    connection.fill_buffer()
+  }
+}
+
+// The listener calls this whenever a connection ends, unless handle_connection returned normally.
+pub fn send_goodbye(socket: net.Conn, reason: listener.EndReason) {
+  ending: Ending = match reason {
+    :full => :full
+    :draining => :shutdown
+    :idle => :idle
+    :too_long => :too_long
+    :stopped(_) | :closed | :aborted => return
+  }
+
+  _ = Net.write(socket, response.close(none, ending))
+}
