@@ -59,3 +59,8 @@ test "any bytes are parsed or refused" (bytes: List<u8>) {
     _ = element.octets() catch _ { continue }
   }
 }
+
+test "a bit string's unused bits are off" {
+  bits = parse(hex("03 03 01 40 03"))[0]
+  expect List.filled_by(24, bit => bit).filter(bit => bits.has_bit(bit)) == [1, 14]
+}

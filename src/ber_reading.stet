@@ -105,6 +105,14 @@ pub fn Element.integer(self) -> Int {
   number
 }
 
+// Reads one bit of a BIT STRING. Those past its end are off.
+pub fn Element.has_bit(self, bit: Size) -> Bool {
+  [unused, ..] = @contents else fail Malformed {}
+  if @is_constructed or unused > 7 { fail Malformed {} }
+  bit < (@contents.size - 1) * 8 - Int(unused)
+    and (@contents[1 + bit / 8] & (0x80 >> (bit % 8))) != 0
+}
+
 // Reads any type of string. BER lets the sender split one into segments.
 pub fn Element.octets(self) -> List<u8> {
   max_depth 8

@@ -59,3 +59,12 @@ pub fn integer(tag: Tag, number: Size) -> List<u8> {
 
   primitive(tag, big_endian(number, byte_count(number * 2)))
 }
+
+pub fn boolean(tag: Tag, value: Bool) -> List<u8> {
+  primitive(tag, [if value { 0xff } else { 0 }])
+}
+
+// Writes a BIT STRING of 16 bits. Bit 0 is the highest bit of `bits`.
+pub fn bit_string(tag: Tag, bits: u16) -> List<u8> {
+  primitive(tag, concat([[0], bits.be_bytes()]))
+}

@@ -13,6 +13,18 @@ pub fn element(tag: Int, contents: [u8]) -> List<u8> {
 
 pub fn number(tag: Int, value: Int) -> List<u8> { element(tag, u64.wrap(value).be_bytes()) }
 
+// By default this proposes versions 1 to 3, search, present and named result sets.
+pub fn init_request(
+  preferred: Int = 4096,
+  exceptional: Int = 4096,
+  versions: Str = "05e0",
+  options: Str = "01c002",
+  extra: [u8] = [],
+) -> List<u8> {
+  bits = element(0x83, hex(versions)) + element(0x84, hex(options))
+  element(0xb4, extra + bits + number(0x85, preferred) + number(0x86, exceptional))
+}
+
 pub fn close_request(reference: [u8] = []) -> List<u8> {
   element(0xbf30, reference + number(0x9f8153, 0))
 }

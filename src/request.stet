@@ -1,4 +1,5 @@
 // Reads the messages that a client sends. The numbers are the tags in the standard's ASN.1.
+import ./agreement { Proposal, Services }
 import ./ber { Element, Malformed }
 
 pub const max_request_size = 64 << 10
@@ -9,7 +10,7 @@ pub type ReferenceId = List<u8> where it.size <= 64
 pub data Request { reference_id: ReferenceId?, operation: Operation }
 
 // `unsupported` is any other message, such as a Scan, a Sort or a response.
-pub type Operation = close | unsupported
+pub type Operation = init(Proposal) | close | unsupported
 
 // Fails with Malformed or TooDeep, either of which is a protocol error.
 pub fn decode(message: [u8]) -> Request {
@@ -17,6 +18,7 @@ pub fn decode(message: [u8]) -> Request {
   if pdu.tag.class is not :context { fail Malformed {} }
 
   operation: Operation = match pdu.tag.number {
+    20 => :init(decode_init(pdu))
     48 => {
       _reason = pdu.required(211).integer()
       :close
@@ -30,4 +32,20 @@ pub fn decode(message: [u8]) -> Request {
 fn decode_reference_id(pdu: Element) -> ReferenceId? {
   id = ReferenceId.of((try pdu.optional(2)).octets()) else fail Malformed {}
   id
+}
+
+fn decode_init(pdu: Element) -> Proposal {
+  versions = pdu.required(3)
+  options = pdu.required(4)
+  knows_v2 = versions.has_bit(0) or versions.has_bit(1)
+  Proposal {
+    version: if versions.has_bit(2) { :v3 } else if knows_v2 { :v2 } else { none },
+    services: Services {
+      search: options.has_bit(0),
+      present: options.has_bit(1),
+      named_result_sets: options.has_bit(14),
+    },
+    preferred_size: pdu.required(5).integer(),
+    exceptional_size: pdu.required(6).integer(),
+  }
 }

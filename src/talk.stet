@@ -2,9 +2,11 @@
 import net
 import tasks
 import server/listener
+import ./agreement { Agreement }
 import ./ber
 import ./request { Request, max_request_size }
 import ./response { Ending }
+import ./session { Session }
 
 pub const options: listener.Options = listener.Options {
   idle_timeout: 15m,  // A researcher reads and thinks between requests.
@@ -15,16 +17,37 @@ pub const options: listener.Options = listener.Options {
 }
 
 pub fn handle_connection(edit connection: listener.Connection) {
-  connection.mark_idle()  // A shutdown doesn't wait for a connection that is between requests.
-  next = read_request(edit connection) catch Ending(ending) {
-    return connection.send(response.close(none, ending))
+  converse(edit connection) catch Ending(ending) { connection.send(response.close(none, ending)) }
+}
+
+// Fails with an Ending if a request can't be read, so that there's no reference id to repeat.
+fn converse(edit connection: listener.Connection) {
+  first = read_request(edit connection)
+  :init(proposal) = first.operation else {
+    ending: Ending = if first.operation is :close { :finished } else { :no_init }
+    return connection.send(response.close(first.reference_id, ending))
   }
 
-  ending: Ending = if next.operation is :close { :finished } else { :unsupported }
-  connection.send(response.close(next.reference_id, ending))
+  agreed = agreement.negotiate(proposal)
+  connection.send(response.init(first.reference_id, agreed))
+  serve_session(edit connection, agreed else return)
+}
+
+// The session is a local variable, so no other connection can reach it, and it ends with this one.
+fn serve_session(edit connection: listener.Connection, agreed: Agreement) {
+  session = Session.new(agreed)
+  loop {
+    next = read_request(edit connection)
+    reply = session.respond(next) catch ending {
+      return connection.send(response.close(next.reference_id, ending))
+    }
+
+    connection.send(reply)
+  }
 }
 
 fn read_request(edit connection: listener.Connection) -> Request {
+  connection.mark_idle()  // A shutdown doesn't wait for a connection that is between requests.
   var framer = ber.Framer.new()
   loop {
     end = framer.find_end(connection.buffered()) catch _ { fail Ending.malformed }
