@@ -4,15 +4,19 @@ import cli
 import net
 import tasks
 import server/listener
+import ./inventory
 import ./talk
 
 data Options is cli.Cli {
   listen: net.Address,  // where clients connect
+  catalogue: cli.File,  // the file of object records, with a JSON object on each line
 }
 
 // The exit code is 2 for a bad option, and 1 for any other failure.
 fn main() {
-  Options { listen: address } = cli.read<Options>("catalogue-server")
+  Options { listen: address, catalogue: file } = cli.read<Options>("catalogue-server")
+  objects = inventory.load(file.path())
+  Log.line("loaded {objects.size} records")
   has_listened = listener.serve(
     address.host,
     address.port,

@@ -1,10 +1,15 @@
 // These tests run the real main on a simulated network and clock.
-import server/scenarios { checkpoint, send_sigterm, wait, write_bytes }
+import server/scenarios { checkpoint, run_command, send_sigterm, wait, write_bytes }
 import ./client { Node, close_request, element, hex, init_request }
 
-fn with_server(scenario: fn()) {
-  scenarios.run(main, settings: ["--listen", "127.0.0.1:8090"], scenario)
+const sample: [u8] = embed "../examples/objects.jsonl"
+
+fn with_catalogue(contents: [u8], scenario: fn()) {
+  settings = ["--listen", "127.0.0.1:8090", "--catalogue", "objects.jsonl"]
+  scenarios.run(main, settings: settings, files: [("objects.jsonl", contents)], scenario)
 }
+
+fn with_server(scenario: fn()) { with_catalogue(sample, scenario) }
 
 // Sends bytes on the named connection, and returns the one message that comes back.
 fn ask(connection: Str, bytes: [u8]) -> Node {
@@ -103,5 +108,17 @@ test "a shutdown tells an idle client, and doesn't wait for it" with scenarios {
     expect since.exit_codes() == [0]
     expect checkpoint().at - since.at < 1000
     expect close_reason("a", []) == 1
+  })
+}
+
+test "a bad catalogue stops the server from starting, and the log shows no location"
+    with scenarios {
+  contents = `{"title":"Ring from Vault 3","location":"Vault 3"}`
+  scenarios.run(main, autostart: false, files: [("bad.jsonl", contents.bytes)], () => {
+    ended = run_command("--listen 127.0.0.1:8090 --catalogue bad.jsonl")
+    expect ended.exit_code == 1
+    expect ended.stderr.contains("line 1 of the catalogue: its title gives away")
+    expect not ended.stderr.contains("Vault")
+    expect run_command("--listen 127.0.0.1:8090 --catalogue missing.jsonl").exit_code == 1
   })
 }

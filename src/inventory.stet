@@ -1,0 +1,142 @@
+// Reads the museum's file. This is the only module that sees a confidential location: it gives out
+// nothing but Objects, which have none, so no search or response can depend on one.
+import io
+import json { Json }
+import ./object { Field, Object }
+import ./words { words_of }
+
+// One line of the file.
+type Entry {
+  title: Text,
+  maker: Text = "",
+  date: Text = "",
+  materials: Text = "",
+  location: Text = "",
+  location_is_public: Bool = false,
+}
+
+Entry is Json
+
+// None of these holds text from the file, so the log never shows a location.
+pub type Problem =
+  | not_a_record
+  | blank_title
+  | control_character(Field)
+  | names_its_location(Field)
+  | confidential_on_line(Int)
+
+pub data BadLine { line_number: Int, problem: Problem }
+
+BadLine is Shown {
+  fn text(self) -> LogLine {
+    reason: LogLine = match @problem {
+      :not_a_record =>
+        "it isn't a JSON object with a title and only the fields that README.md lists"
+      :blank_title => "its title is blank"
+      :control_character(field) => "its {field} has a line break or another control character"
+      :names_its_location(field) => "its {field} gives away its confidential location"
+      :confidential_on_line(other) => "its location is public, but confidential on line {other}"
+    }
+
+    "can't use line {@line_number} of the catalogue: {reason}"
+  }
+}
+
+pub fn load(file: Path) -> List<Object> { parse(io.read(file)) }
+
+fn parse(contents: [u8]) -> List<Object> {
+  var entries = List<Entry>(), line_numbers = List<Int>(), line_number = 0
+  for line in contents.split('\n') {
+    line_number += 1
+    if line.trim().is_empty() { continue }
+    entry = json.decode_strict<Entry>(line) catch _ {
+      fail BadLine { line_number, problem: :not_a_record }
+    }
+
+    if entry.problem() is some(problem) { fail BadLine { line_number, problem } }
+    entries.push(entry)
+    line_numbers.push(line_number)
+  }
+
+  if find_exposed_location(entries) is some((public, confidential)) {
+    problem = Problem.confidential_on_line(line_numbers[confidential])
+    fail BadLine { line_number: line_numbers[public], problem }
+  }
+
+  publish(entries)
+}
+
+fn Entry.public_part(self) -> Object {
+  location: Str = if @location_is_public { @location } else { "" }
+  Object { title: @title, maker: @maker, date: @date, materials: @materials, location }
+}
+
+fn publish(entries: [Entry]) -> List<Object> {
+  claim result.size == entries.size
+
+  // Every location that's given out is one that the file marks as public.
+  claim every at, object in result {
+    object.location == if entries[at].location_is_public { entries[at].location } else { "" }
+  }
+
+  entries.map(entry => entry.public_part())
+}
+
+// Two files give the same objects, wherever their confidential objects are kept, and whether or not
+// they record a location for those at all.
+pub proof fn confidential_locations_change_nothing(a: [Entry], b: [Entry]) {
+  require a.size == b.size
+  require every at, entry in a {
+    entry == b[at]
+      or (not entry.location_is_public and entry == Entry { ..b[at], location: entry.location })
+  }
+
+  claim publish(a) == publish(b)
+}
+
+// The location's words, or none if it's public or isn't recorded.
+fn Entry.secret_words(self) -> List<Text>? {
+  words = words_of(@location)
+  if @location_is_public or words.is_empty() { none } else { words }
+}
+
+fn Entry.problem(self) -> Problem? {
+  if @title.is_blank() { return :blank_title }
+  object = @public_part()
+  secret = @secret_words()
+  for field in Field.all {
+    text = object.field(field)
+
+    // A line break could pass for another field in a plain-text record.
+    if text.chars.any(c => Int(c) < 0x20 or 0x7f <= Int(c) < 0xa0) {
+      return :control_character(field)
+    }
+
+    if secret is some(words) and has_run(words_of(text), words) {
+      return :names_its_location(field)
+    }
+  }
+
+  none
+}
+
+fn has_run(words: [Text], run: [Text]) -> Bool {
+  for start in 0..words.size - run.size + 1 {
+    if words[start..start + run.size] == run { return true }
+  }
+
+  false
+}
+
+// Finds an entry that would publish a location which another keeps confidential, and that other.
+fn find_exposed_location(entries: [Entry]) -> (Size, Size)? {
+  var confidential = Map<List<Text>, Size>()
+  for at, entry in reverse entries { confidential[entry.secret_words() else continue] = at }
+  for at, entry in entries {
+    if entry.location_is_public and confidential.get(words_of(entry.location)) is some(other) {
+      return (at, other)
+    }
+  }
+
+  none
+}

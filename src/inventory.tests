@@ -1,0 +1,49 @@
+test "a location is confidential unless it's marked public" {
+  objects = parse(
+    [
+      `{"title":"Jug","maker":"Ann","date":"1900","materials":"tin","location":"Hall","location_is_public":true}`,
+      "",
+      `{"title":"Ring","location":"Vault 3","location_is_public":false}`,
+      `{"title":"Ring","location":"Vault 4"}`,
+      `{"title":"Ring"}`,
+    ].join("\r\n")
+  )
+  ring = Object { title: "Ring", maker: "", date: "", materials: "", location: "" }
+  jug = Object { title: "Jug", maker: "Ann", date: "1900", materials: "tin", location: "Hall" }
+  expect objects == [jug, ring, ring, ring]
+}
+
+test "a line that isn't a record is refused" {
+  line = each(
+    `{"title":"Ring"`,
+    `{"maker":"Ann"}`,
+    `{"title":"Ring","locaton":"Vault 3"}`,
+    `{"title":"Ring","location_is_public":"no"}`,
+    `{"title":"Ring","location_is_public":false,"location_is_public":true}`,
+  )
+  expect parse("\n{line}") fails BadLine { line_number: 2, problem: :not_a_record }
+}
+
+expect parse("").is_empty()
+expect parse(`{"title":" "}`) fails BadLine { problem: :blank_title, .. }
+expect parse(`{"title":"A","date":"1\nB"}`) fails BadLine { problem: :control_character(:date), .. }
+
+test "a record can't name its own confidential location in another field" {
+  expect parse(`{"title":"Ring (in VAULT-3)","location":"Vault 3"}`) fails BadLine {
+    problem: :names_its_location(:title),
+    ..,
+  }
+
+  expect parse(`{"title":"Vault boss, 3 parts","location":"Vault 3"}`).size == 1
+}
+
+test "a location can't be both public and confidential" {
+  public = `{"title":"Jug","location":"vault  3","location_is_public":true}`
+  confidential = `{"title":"Ring","location":"Vault 3"}`
+  expect parse("{public}\n\n{confidential}") fails BadLine {
+    line_number: 1,
+    problem: :confidential_on_line(3),
+  }
+
+  expect parse("{confidential}\n{public}") fails BadLine { line_number: 2, .. }
+}

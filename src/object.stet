@@ -1,0 +1,22 @@
+// What the public may know about a museum object.
+
+pub table Field | label: Str {
+  title         | "Title"
+  maker         | "Maker"
+  date          | "Date"
+  materials     | "Materials"
+  location      | "Location"
+}
+
+// A field that isn't known is empty, and so is a location that's confidential.
+pub data Object { title: Text, maker: Text, date: Text, materials: Text, location: Text }
+
+pub fn Object.field(self, field: Field) -> Str {
+  match field {
+    :title => @title
+    :maker => @maker
+    :date => @date
+    :materials => @materials
+    :location => @location
+  }
+}

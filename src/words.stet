@@ -1,0 +1,25 @@
+// Splits text into the words that a search compares.
+import text_search
+import unicode
+
+// Returns the runs of letters and digits, in lower case and without accents.
+pub fn words_of(text: Str) -> List<Text> {
+  folded = text_search.fold(text)
+  unicode
+    .split_where(folded, c => not is_word_char(c))
+    .filter(word => not word.is_empty())
+    .map(word => copy word)
+}
+
+// Many scripts write their vowels as marks, so those are part of a word too.
+fn is_word_char(c: Char) -> Bool {
+  unicode.is_letter(c)
+    or unicode.is_digit(c)
+    or unicode.category(c) is :nonspacing_mark | :spacing_mark
+}
+
+expect words_of("Blue-and-white BOWL, c.1720") == ["blue", "and", "white", "bowl", "c", "1720"]
+expect words_of("Dürer Du\u{308}rer Sèvres") == ["durer", "durer", "sevres"]
+expect words_of("ΑΜΦΟΡΕΎΣ") == words_of("αμφορεύς")
+expect words_of("मूर्ति 北斎").size == 2
+expect words_of(" -- ").is_empty()
