@@ -4,6 +4,7 @@ import cli
 import net
 import tasks
 import server/listener
+import ./catalogue { Catalogue }
 import ./inventory
 import ./talk
 
@@ -15,8 +16,8 @@ data Options is cli.Cli {
 // The exit code is 2 for a bad option, and 1 for any other failure.
 fn main() {
   Options { listen: address, catalogue: file } = cli.read<Options>("catalogue-server")
-  objects = inventory.load(file.path())
-  Log.line("loaded {objects.size} records")
+  collection = Catalogue.new(inventory.load(file.path()))
+  Log.line("loaded {collection.records.size} records")
   has_listened = listener.serve(
     address.host,
     address.port,
