@@ -64,3 +64,10 @@ test "a bit string's unused bits are off" {
   bits = parse(hex("03 03 01 40 03"))[0]
   expect List.filled_by(24, bit => bit).filter(bit => bits.has_bit(bit)) == [1, 14]
 }
+
+test "an object identifier is read in its dotted form" {
+  expect parse(hex("06 07 2a8648ce130565"))[0].object_identifier() == "1.2.840.10003.5.101"
+  expect parse(hex("06 03 883703"))[0].object_identifier() == "2.999.3"
+  broken = each("06 00", "06 02 2a86", "06 0a ffffffffffffffffff7f")
+  expect parse(hex(broken))[0].object_identifier() fails Malformed {}
+}

@@ -87,6 +87,18 @@ pub fn Element.children(self) -> List<Element> {
   parse(@contents)
 }
 
+// Unwraps an explicit tag.
+pub fn Element.only_child(self) -> Element {
+  [child] = @children() else fail Malformed {}
+  child
+}
+
+// Says which alternative of a CHOICE this is.
+pub fn Element.context_number(self) -> TagNumber {
+  if @tag.class is not :context { fail Malformed {} }
+  @tag.number
+}
+
 // Returns the child that has the tag [number]. Children that nobody asks for are ignored.
 pub fn Element.optional(self, number: TagNumber) -> Element? {
   found = @children().filter(child => child.tag == context(number))
@@ -111,6 +123,26 @@ pub fn Element.has_bit(self, bit: Size) -> Bool {
   if @is_constructed or unused > 7 { fail Malformed {} }
   bit < (@contents.size - 1) * 8 - Int(unused)
     and (@contents[1 + bit / 8] & (0x80 >> (bit % 8))) != 0
+}
+
+// Returns the dotted form, such as 1.2.840.10003.
+pub fn Element.object_identifier(self) -> Text {
+  last = @contents.last() else fail Malformed {}
+  if @is_constructed or last >= 0x80 { fail Malformed {} }
+
+  var dotted = "", arc = 0
+  for byte in @contents {
+    if arc >= 1 << 56 { fail Malformed {} }
+    arc = arc * 128 + Int(byte & 0x7f)
+    if byte >= 0x80 { continue }
+
+    // The first number holds the first two arcs.
+    top = min(arc / 40, 2)
+    dotted.add(if dotted.is_empty() { "{top}.{arc - top * 40}" } else { ".{arc}" })
+    arc = 0
+  }
+
+  dotted
 }
 
 // Reads any type of string. BER lets the sender split one into segments.

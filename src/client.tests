@@ -29,6 +29,25 @@ pub fn close_request(reference: [u8] = []) -> List<u8> {
   element(0xbf30, reference + number(0x9f8153, 0))
 }
 
+pub const bib1: List<u8> = hex("2a8648ce130301")
+
+pub fn type_1(structure: [u8]) -> List<u8> { element(0xa1, element(0x06, bib1) + structure) }
+
+// Each attribute is a type and a value.
+pub fn term(text: [u8], attributes: [(Int, Int)] = []) -> List<u8> {
+  list = attributes.flat_map(
+    ((kind, value)) => element(0x30, number(0x9f78, kind) + number(0x9f79, value))
+  )
+  element(0xa0, element(0xbf66, element(0xbf2c, list) + element(0x9f2d, text)))
+}
+
+pub fn result_set(name: [u8]) -> List<u8> { element(0xa0, element(0x9f1f, name)) }
+
+// The operator is 0 for AND, 1 for OR and 2 for AND-NOT.
+pub fn combine(operator: Int, left: [u8], right: [u8]) -> List<u8> {
+  element(0xa1, concat([left, right, element(0xbf2e, element(0x80 + operator, []))]))
+}
+
 // An element of a response. Its size includes its header.
 pub data Node { tag: Int, size: Int, contents: List<u8> }
 

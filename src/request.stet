@@ -15,9 +15,7 @@ pub type Operation = init(Proposal) | close | unsupported
 // Fails with Malformed or TooDeep, either of which is a protocol error.
 pub fn decode(message: [u8]) -> Request {
   [pdu] = ber.parse(message) else fail Malformed {}
-  if pdu.tag.class is not :context { fail Malformed {} }
-
-  operation: Operation = match pdu.tag.number {
+  operation: Operation = match pdu.context_number() {
     20 => :init(decode_init(pdu))
     48 => {
       _reason = pdu.required(211).integer()

@@ -1,0 +1,67 @@
+import ./client { bib1, combine, element, hex, number, result_set, term, type_1 }
+
+fn read_query(bytes: [u8]) -> Query { decode(ber.parse(bytes)[0]) }
+
+// Returns the diagnostic's code and detail, or "accepted".
+fn verdict(bytes: [u8]) -> Text {
+  _ = read_query(bytes) catch Diagnostic(why) {
+    return "{why.condition.code} {why.detail.utf8_lossy()}"
+  }
+
+  "accepted"
+}
+
+fn operand(attributes: [u8], value: [u8]) -> List<u8> {
+  type_1(element(0xa0, element(0xbf66, element(0xbf2c, attributes) + value)))
+}
+
+test "operators, terms and result sets are read in order" {
+  bowls = Query.term(Term { fields: [:title], words: ["blue", "bo"], is_truncated: true })
+  bytes = type_1(combine(2, term("Blue Bo", [(1, 4), (5, 1)]), result_set("seen")))
+  expect read_query(bytes) == :combined(:first_only, bowls, :result_set("seen"))
+}
+
+test "a term may be a number, and with no attributes it searches every field" {
+  expected = Query.term(Term { fields: copy Field.all, words: ["1784"], is_truncated: false })
+  expect read_query(operand([], number(0x9f8157, 1784))) == expected
+  expect read_query(operand([], element(0x9f8158, "1784"))) == expected
+}
+
+test "an attribute is honored or refused, and never ignored" {
+  expect verdict(type_1(term("a", [(1, 1016), (2, 3), (3, 3), (4, 1), (5, 100), (6, 1)])))
+    == "accepted"
+  expect verdict(type_1(term("a", [(1, 7)]))) == "114 7"
+  expect verdict(type_1(term("a", [(2, 1)]))) == "117 1"
+  expect verdict(type_1(term("a", [(3, 1)]))) == "119 1"
+  expect verdict(type_1(term("a b", [(4, 1)]))) == "118 1"
+  expect verdict(type_1(term("a", [(5, 2)]))) == "120 2"
+  expect verdict(type_1(term("a", [(6, 3)]))) == "122 3"
+  expect verdict(type_1(term("a", [(7, 1)]))) == "113 7"
+  expect verdict(type_1(term("a", [(1, 4), (1, 30)]))) == "123 1"
+}
+
+test "each part that's left out has its own diagnostic" {
+  word = element(0x9f2d, "a")
+  gils = hex("2a8648ce130305")
+  expect verdict(element(0xa2, element(0x04, "ti=bowl"))) == "107 2"
+  expect verdict(element(0xa1, element(0x06, gils) + term("a"))) == "121 1.2.840.10003.3.5"
+  expect verdict(operand(element(0x30, element(0x81, gils)), word)) == "121 1.2.840.10003.3.5"
+  expect verdict(operand(element(0x30, number(0x9f78, 1) + hex("bf816000")), word)) == "246 "
+  expect verdict(operand([], hex("9f815d00"))) == "229 221"
+  expect verdict(type_1(combine(3, term("a"), term("b")))) == "110 3"
+  expect verdict(type_1(element(0xa0, hex("bf815600")))) == "245 "
+  expect verdict(type_1(term(" ? "))) == "125 it has no letters or digits"
+  expect verdict(type_1(term([0xff]))) == "125 it isn't UTF-8"
+  expect verdict(element(0xbf65, element(0x06, bib1) + term("a"))) == "accepted"
+  expect verdict(type_1(element(0xa1, term("a")))) fails Malformed {}
+}
+
+test "a query may have 100 operators and 256 words" {
+  var chain = term("a")
+  for _ in 0..100 { chain = combine(1, chain, term("a")) }
+  expect verdict(type_1(chain)) == "accepted"
+  expect verdict(type_1(combine(0, term("a"), chain))) == "6 100"
+
+  expect verdict(type_1(combine(0, term("a ".repeat(255)), term("b")))) == "accepted"
+  expect verdict(type_1(combine(0, term("a ".repeat(255)), term("b c")))) == "5 256"
+}
