@@ -117,6 +117,11 @@ pub fn Element.integer(self) -> Int {
   number
 }
 
+pub fn Element.boolean(self) -> Bool {
+  if @is_constructed or @contents.size != 1 { fail Malformed {} }
+  @contents[0] != 0
+}
+
 // Reads one bit of a BIT STRING. Those past its end are off.
 pub fn Element.has_bit(self, bit: Size) -> Bool {
   [unused, ..] = @contents else fail Malformed {}

@@ -4,6 +4,9 @@ import text_search
 import ./object { Field, Object }
 import ./word_index { WordIndex }
 
+// This is the name that most clients use unless they're told another.
+pub const database_name = "Default"
+
 // A record is known by its position in `records`. There's an index for each Field, in order.
 pub type Catalogue { pub readonly records: List<Text>, indexes: List<WordIndex> }
 

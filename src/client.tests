@@ -48,6 +48,30 @@ pub fn combine(operator: Int, left: [u8], right: [u8]) -> List<u8> {
   element(0xa1, concat([left, right, element(0xbf2e, element(0x80 + operator, []))]))
 }
 
+pub data SearchOptions {
+  may_replace: Bool = true,
+  databases: List<Text> = ["Default"],
+  extra: List<u8> = [],
+}
+
+pub fn search_request(
+  name: [u8],
+  structure: [u8],
+  options: SearchOptions = SearchOptions {},
+) -> List<u8> {
+  fields = concat([
+    number(0x8d, 0),
+    number(0x8e, 1),
+    number(0x8f, 0),
+    element(0x90, [if options.may_replace { 1 } else { 0 }]),
+    element(0x91, name),
+    element(0xb2, options.databases.flat_map(database => element(0x9f69, database))),
+    options.extra,
+    element(0xb5, type_1(structure)),
+  ])
+  element(0xb6, fields)
+}
+
 // An element of a response. Its size includes its header.
 pub data Node { tag: Int, size: Int, contents: List<u8> }
 
@@ -87,4 +111,12 @@ pub fn Node.int(self, tag: Int) -> Int {
 
 pub fn Node.close_reason(self) -> Int? {
   if @tag == 0xbf30 { @int(0x9f8153) } else { none }
+}
+
+// The code of a diagnostic that's about the whole request.
+pub fn Node.refusal(self) -> Int? { @find(0xbf8102)?.int(0x02) }
+
+// A search's hit count, or none if it failed.
+pub fn Node.hits(self) -> Int? {
+  if @at(0x96).contents == [0] { none } else { @int(0x97) }
 }

@@ -3,8 +3,13 @@
 pub table Condition             | code: u8 {
   too_many_words                | 5
   too_many_operators            | 6
+  result_set_exists             | 21
+  naming_not_agreed             | 22
+  no_such_result_set            | 30
   unsupported_query_type        | 107
   unsupported_operator          | 110
+  too_many_databases            | 111
+  too_many_result_sets          | 112
   unsupported_attribute_type    | 113
   unsupported_use               | 114
   unsupported_relation          | 117
@@ -15,7 +20,9 @@ pub table Condition             | code: u8 {
   unsupported_completeness      | 122
   repeated_attribute            | 123
   malformed_term                | 125
+  illegal_name                  | 128
   unsupported_term_type         | 229
+  no_such_database              | 235
   unsupported_restriction       | 245
   unsupported_complex_attribute | 246
 }

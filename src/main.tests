@@ -1,6 +1,10 @@
 // These tests run the real main on a simulated network and clock.
+import tasks
 import server/scenarios { checkpoint, run_command, send_sigterm, wait, write_bytes }
-import ./client { Node, close_request, element, hex, init_request }
+import ./client {
+  Node, SearchOptions, close_request, combine, element, hex, init_request, result_set,
+  search_request, term,
+}
 
 const sample: [u8] = embed "../examples/objects.jsonl"
 
@@ -120,5 +124,120 @@ test "a bad catalogue stops the server from starting, and the log shows no locat
     expect ended.stderr.contains("line 1 of the catalogue: its title gives away")
     expect not ended.stderr.contains("Vault")
     expect run_command("--listen 127.0.0.1:8090 --catalogue missing.jsonl").exit_code == 1
+  })
+}
+
+fn hits(connection: Str, structure: [u8], name: Str = "default") -> Int? {
+  ask(connection, search_request(name, structure)).hits()
+}
+
+test "a search and its response have the standard's bytes" with scenarios {
+  with_server(() => {
+    _ = ask("a", init_request())
+    bounds = "8d0100 8e0101 8f0100 900101 910131 b20a 9f6907 44656661756c74"
+    title_is_bowl = "a017 bf6614 bf2c0a 3008 9f780101 9f790104 9f2d04 626f776c"
+    request = hex("b6 80 {bounds} b580 a180 0607 2a8648ce130301 {title_is_bowl} 0000 0000 0000")
+    expect write_bytes("a", request, 1s).bytes() == hex("b70f 970103 980100 990101 9601ff 9b0100")
+  })
+}
+
+test "each field can be searched, with AND, OR and AND-NOT" with scenarios {
+  with_server(() => {
+    _ = ask("a", init_request())
+    expect hits("a", term("durer albrecht", [(1, 1003)])) == 1
+    expect hits("a", term("durer", [(1, 4)])) == 0
+    expect hits("a", term("17", [(1, 30), (5, 1)])) == 3
+    expect hits("a", term("gallery 2", [(1, 5000)])) == 2
+
+    bowl = term("bowl", [(1, 4)])
+    silver = term("silver", [(1, 1031)])
+    expect hits("a", combine(0, bowl, silver)) == 1
+    expect hits("a", combine(1, bowl, silver)) == 4
+    expect hits("a", combine(2, bowl, silver)) == 2
+    expect hits("a", combine(2, silver, bowl)) == 1
+  })
+}
+
+test "a confidential location changes no hit count" with scenarios {
+  with_server(() => {
+    _ = ask("a", init_request())
+    expect hits("a", term("vault", [(1, 5000)])) == 0
+    expect hits("a", term("shelf 12")) == 0
+    expect hits("a", term("v", [(5, 1)])) == 0
+    expect hits("a", combine(2, term("bowl"), term("vault"))) == 3
+  })
+}
+
+test "a result set can be reused and replaced, but only with leave" with scenarios {
+  with_server(() => {
+    _ = ask("a", init_request())
+    expect hits("a", term("bowl"), "bowls") == 3
+    expect hits("a", combine(2, result_set("bowls"), term("gold")), "bowls") == 2
+
+    keep = SearchOptions { may_replace: false }
+    expect ask("a", search_request("bowls", term("ink"), keep)).refusal() == 21
+    expect ask("a", search_request("copy", result_set("bowls"), keep)).hits() == 2
+
+    // A search that fails leaves no set of its name, and the others as they were.
+    failed = ask("a", search_request("bowls", term("bowl", [(1, 7)])))
+    expect failed.hits() is none and failed.refusal() == 114 and failed.int(0x9a) == 3
+    expect ask("a", search_request("default", result_set("bowls"))).refusal() == 30
+    expect hits("a", result_set("copy")) == 2
+  })
+}
+
+test "sessions that use the same name at once each keep their own set" with scenarios {
+  with_server(() => {
+    words = ["gold", "silver", "bowl"]
+    counts = simulate(only: [], () => tasks.map_index(3, i => {
+      _ = ask("client-{i}", init_request())
+      _ = hits("client-{i}", term(words[i]), "mine")
+      hits("client-{i}", result_set("mine"))
+    }))
+
+    expect counts == [1, 2, 3]
+
+    _ = ask("other", init_request())
+    expect ask("other", search_request("default", result_set("mine"))).refusal() == 30
+    expect close_reason("client-0", close_request()) == 0
+    _ = ask("again", init_request())
+    expect ask("again", search_request("default", result_set("mine"))).refusal() == 30
+  })
+}
+
+test "a session may have 256 result sets, and can still replace one" with scenarios {
+  with_server(() => {
+    _ = ask("a", init_request())
+    for n in 0..256 { expect hits("a", term("bowl"), "{n}") == 3 }
+    expect ask("a", search_request("256", term("bowl"))).refusal() == 112
+    expect hits("a", term("gold"), "0") == 1
+  })
+}
+
+test "a search needs the one database, a legal name, and what Init agreed" with scenarios {
+  with_server(() => {
+    _ = ask("a", init_request())
+    cases: List<(List<Text>, Int?)> = [
+      (["DEFAULT"], none),
+      (["books"], 235),
+      ([], 235),
+      (["Default", "b"], 111),
+    ]
+    for (databases, code) in cases {
+      expect ask("a", search_request("s", term("bowl"), SearchOptions { databases })).refusal()
+        == code
+    }
+
+    expect hits("a", term("bowl"), "n".repeat(128)) == 3
+    expect ask("a", search_request("n".repeat(129), term("bowl"))).refusal() == 128
+
+    _ = ask("unnamed", init_request(options: "06c0"))
+    expect ask("unnamed", search_request("s", term("bowl"))).refusal() == 22
+    expect hits("unnamed", term("bowl")) == 3
+    _ = ask("v2", init_request(versions: "06c0", options: "06c0"))
+    expect hits("v2", term("bowl"), "s") == 3
+
+    expect close_reason("b", init_request(options: "00") + search_request("s", term("bowl"))) == 6
+    expect close_reason("c", search_request("s", term("bowl"))) == 6
   })
 }

@@ -1,6 +1,9 @@
 // Reads the messages that a client sends. The numbers are the tags in the standard's ASN.1.
 import ./agreement { Proposal, Services }
 import ./ber { Element, Malformed }
+import ./diagnostic { Diagnostic }
+import ./query { Query }
+import ./rpn
 
 pub const max_request_size = 64 << 10
 
@@ -10,13 +13,24 @@ pub type ReferenceId = List<u8> where it.size <= 64
 pub data Request { reference_id: ReferenceId?, operation: Operation }
 
 // `unsupported` is any other message, such as a Scan, a Sort or a response.
-pub type Operation = init(Proposal) | close | unsupported
+pub type Operation = init(Proposal) | search(Search) | close | unsupported
+
+pub data Search {
+  result_set: List<u8>,
+  may_replace: Bool,
+  databases: List<List<u8>>,
+  query: ParsedQuery,
+}
+
+// A query that's well formed but not supported gets a diagnostic, and the session goes on.
+pub type ParsedQuery = valid(Query) | refused(Diagnostic)
 
 // Fails with Malformed or TooDeep, either of which is a protocol error.
 pub fn decode(message: [u8]) -> Request {
   [pdu] = ber.parse(message) else fail Malformed {}
   operation: Operation = match pdu.context_number() {
     20 => :init(decode_init(pdu))
+    22 => :search(decode_search(pdu))
     48 => {
       _reason = pdu.required(211).integer()
       :close
@@ -46,4 +60,17 @@ fn decode_init(pdu: Element) -> Proposal {
     preferred_size: pdu.required(5).integer(),
     exceptional_size: pdu.required(6).integer(),
   }
+}
+
+fn decode_search(pdu: Element) -> Search {
+  Search {
+    result_set: pdu.required(17).octets(),
+    may_replace: pdu.required(16).boolean(),
+    databases: pdu.required(18).children().map(name => name.octets()),
+    query: decode_query(pdu.required(21).only_child()),
+  }
+}
+
+fn decode_query(element: Element) -> ParsedQuery {
+  :valid(rpn.decode(element) catch Diagnostic(why) { return :refused(why) })
 }

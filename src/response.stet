@@ -1,6 +1,7 @@
 // Writes the messages that the server sends. The numbers are the tags in the standard's ASN.1.
 import ./agreement { Agreement, Services, Sizes, min_message_size }
-import ./ber { bit_string, boolean, constructed, context, integer, primitive }
+import ./ber { bit_string, boolean, constructed, context, integer, primitive, universal }
+import ./diagnostic { Diagnostic }
 import ./request { ReferenceId }
 
 // Why the server ends a session, with the standard's close reason and a message for the user.
@@ -13,6 +14,7 @@ pub table Ending | reason: u8 | message: Str {
   unsupported    | 6          | "that service isn't supported"
   no_init        | 6          | "a session has to begin with Init"
   second_init    | 6          | "the session has already begun"
+  not_agreed     | 6          | "that service wasn't proposed in Init"
   idle           | 7          | "the session was idle for too long"
 }
 
@@ -50,4 +52,39 @@ pub fn init(id: ReferenceId?, agreed: Agreement?) -> List<u8> {
 
 fn bit(number: Int, is_on: Bool) -> u16 {
   if is_on { u16(0x8000) >> number } else { 0 }
+}
+
+const bib1_diagnostics: [u8; 7] = [0x2a, 0x86, 0x48, 0xce, 0x13, 4, 1]  // 1.2.840.10003.4.1
+
+// The fields of a DefaultDiagFormat.
+fn diagnostic_fields(why: Diagnostic) -> List<u8> {
+  primitive(universal(6), bib1_diagnostics)
+    + integer(universal(2), why.condition.code)
+    + primitive(universal(26), why.detail)
+}
+
+pub fn failed_search(id: ReferenceId?, why: Diagnostic) -> List<u8> {
+  claim result.size <= min_message_size
+
+  no_result_set = 3
+  fields = reference(id)
+    + integer(context(23), 0)
+    + integer(context(24), 0)
+    + integer(context(25), 0)
+    + boolean(context(22), false)
+    + integer(context(26), no_result_set)
+    + constructed(context(130), diagnostic_fields(why))
+  constructed(context(23), fields)
+}
+
+pub fn search(id: ReferenceId?, hit_count: Size) -> List<u8> {
+  claim result.size <= min_message_size
+
+  fields = reference(id)
+    + integer(context(23), hit_count)
+    + integer(context(24), 0)
+    + integer(context(25), min(hit_count, 1))
+    + boolean(context(22), true)
+    + integer(context(27), 0)
+  constructed(context(23), fields)
 }

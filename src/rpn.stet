@@ -33,7 +33,7 @@ fn check_attribute_set(element: Element) {
   if id != bib1_attributes { fail Diagnostic(:unsupported_attribute_set, id) }
 }
 
-// The limit on operators also limits how deep this goes.
+// allow(may-not-terminate): each level counts as an operator, and those are limited.
 fn decode_structure(structure: Element, edit counts: Counts) -> Query {
   if structure.tag == context(0) { return decode_operand(structure.only_child(), edit counts) }
   [left, right, operator] = structure.children() else fail Malformed {}

@@ -1,17 +1,101 @@
 // One client's session, from an accepted Init to its end. Nothing here waits or uses a port.
+import bitset { BitSet }
 import ./agreement { Agreement }
-import ./request { Request }
+import ./catalogue { Catalogue, database_name }
+import ./diagnostic { Diagnostic }
+import ./query { ResultSets }
+import ./request { ReferenceId, Request, Search }
 import ./response { Ending }
 
-pub type Session { pub readonly agreement: Agreement }
+pub const max_result_sets = 256
+const max_name_size = 128
 
-pub fn Session.new(agreement: Agreement) -> Session { Session { agreement } }
+pub type Session { pub readonly agreement: Agreement, result_sets: ResultSets = Map() }
+  claim @result_sets.size <= max_result_sets
+
+pub fn Session.new(agreement: Agreement) -> Session {
+  claim result.result_sets.is_empty()
+
+  Session { agreement }
+}
 
 // Returns the response, or fails if the request ends the session.
-pub fn Session.respond(self, next: Request) -> List<u8> fails Ending {
+pub fn Session.respond(edit self, collection: Catalogue, next: Request) -> List<u8> fails Ending {
   match next.operation {
+    :search(search) => {
+      if not @agreement.services.search { fail Ending.not_agreed }
+      @answer_search(collection, next.reference_id, search)
+    }
     :init(_) => fail Ending.second_init
     :close => fail Ending.finished
     :unsupported => fail Ending.unsupported
+  }
+}
+
+fn Session.answer_search(
+  edit self,
+  collection: Catalogue,
+  id: ReferenceId?,
+  search: Search,
+) -> List<u8> {
+  hit_count = @save_matches(collection, search) catch why { return response.failed_search(id, why) }
+  response.search(id, hit_count)
+}
+
+// Runs a search, saves what it finds, and returns how many records that is.
+fn Session.save_matches(edit self, collection: Catalogue, search: Search) -> Size fails Diagnostic {
+  // The set holds just what the query describes, going by the sets as they were before.
+  claim if succeeds {
+    search.query is :valid(query)
+      and @result_sets.get(search.result_set) is some(saved)
+      and every record: Int {
+        saved.has(record) == query.describes(record, collection, old @result_sets)
+      }
+  }
+
+  // No other set changes, and none is overwritten unless the client allowed that.
+  claim every name: List<u8> {
+    if name != search.result_set or (not search.may_replace and (old @result_sets).has(name)) {
+      identical(@result_sets.get(name), (old @result_sets).get(name))
+    }
+  }
+
+  claim @agreement == old @agreement
+
+  @check_name(search.result_set, search.may_replace)
+  found = find_matches(collection, @result_sets, search) catch why {
+    // The standard drops the old set, so that it can't be mistaken for this search's result.
+    @result_sets.swap_remove(search.result_set)
+    fail why
+  }
+
+  hit_count = found.count()
+  @result_sets[search.result_set] = found
+  hit_count
+}
+
+fn Session.check_name(self, name: [u8], may_replace: Bool) {
+  // Version 2 has no option for named sets, so its clients may always use them.
+  may_choose_names = @agreement.services.named_result_sets or @agreement.version is :v2
+  if not may_choose_names and name != "default" { fail Diagnostic(:naming_not_agreed, name) }
+  if name.size > max_name_size { fail Diagnostic(:illegal_name, name) }
+
+  if @result_sets.has(name) {
+    if not may_replace { fail Diagnostic(:result_set_exists, name) }
+  } else if @result_sets.size >= max_result_sets {
+    fail Diagnostic(:too_many_result_sets, "{max_result_sets}")
+  }
+}
+
+fn find_matches(collection: Catalogue, saved: ResultSets, search: Search) -> BitSet {
+  if search.databases.size > 1 { fail Diagnostic(:too_many_databases, "1") }
+  database = search.databases.first() else fail Diagnostic(:no_such_database)
+  if not database.equals_no_case_ascii(database_name) {
+    fail Diagnostic(:no_such_database, database)
+  }
+
+  match search.query {
+    :valid(query) => query.evaluate(collection, saved)
+    :refused(why) => fail why
   }
 }

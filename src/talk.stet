@@ -4,6 +4,7 @@ import tasks
 import server/listener
 import ./agreement { Agreement }
 import ./ber
+import ./catalogue { Catalogue }
 import ./request { Request, max_request_size }
 import ./response { Ending }
 import ./session { Session }
@@ -16,12 +17,14 @@ pub const options: listener.Options = listener.Options {
   limits: tasks.Limits { cpu: :per_slice(10s), memory: 16 << 20 },
 }
 
-pub fn handle_connection(edit connection: listener.Connection) {
-  converse(edit connection) catch Ending(ending) { connection.send(response.close(none, ending)) }
+pub fn handle_connection(edit connection: listener.Connection, collection: Catalogue) {
+  converse(edit connection, collection) catch Ending(ending) {
+    connection.send(response.close(none, ending))
+  }
 }
 
 // Fails with an Ending if a request can't be read, so that there's no reference id to repeat.
-fn converse(edit connection: listener.Connection) {
+fn converse(edit connection: listener.Connection, collection: Catalogue) {
   first = read_request(edit connection)
   :init(proposal) = first.operation else {
     ending: Ending = if first.operation is :close { :finished } else { :no_init }
@@ -30,15 +33,15 @@ fn converse(edit connection: listener.Connection) {
 
   agreed = agreement.negotiate(proposal)
   connection.send(response.init(first.reference_id, agreed))
-  serve_session(edit connection, agreed else return)
+  serve_session(edit connection, collection, agreed else return)
 }
 
 // The session is a local variable, so no other connection can reach it, and it ends with this one.
-fn serve_session(edit connection: listener.Connection, agreed: Agreement) {
-  session = Session.new(agreed)
+fn serve_session(edit connection: listener.Connection, collection: Catalogue, agreed: Agreement) {
+  var session = Session.new(agreed)
   loop {
     next = read_request(edit connection)
-    reply = session.respond(next) catch ending {
+    reply = session.respond(collection, next) catch ending {
       return connection.send(response.close(next.reference_id, ending))
     }
 
