@@ -29,6 +29,7 @@ pub fn close_request(reference: [u8] = []) -> List<u8> {
   element(0xbf30, reference + number(0x9f8153, 0))
 }
 
+pub const sutrs: List<u8> = hex("2a8648ce130565")
 pub const bib1: List<u8> = hex("2a8648ce130301")
 
 pub fn type_1(structure: [u8]) -> List<u8> { element(0xa1, element(0x06, bib1) + structure) }
@@ -119,4 +120,18 @@ pub fn Node.refusal(self) -> Int? { @find(0xbf8102)?.int(0x02) }
 // A search's hit count, or none if it failed.
 pub fn Node.hits(self) -> Int? {
   if @at(0x96).contents == [0] { none } else { @int(0x97) }
+}
+
+// The text of each record in a response, or "diagnostic CODE" for one that was replaced.
+pub fn Node.records(self) -> List<Text> {
+  parse((@find(0xbc) else return []).contents).map(item => {
+    if item.at(0x80).contents != "Default" { panic("a record is from another database") }
+    if item.at(0xa1).find(0xa2) is some(surrogate) {
+      return "diagnostic {surrogate.at(0x30).int(0x02)}"
+    }
+
+    external = item.at(0xa1).at(0xa1).at(0x28)
+    if external.at(0x06).contents != sutrs { panic("a record isn't plain text") }
+    external.at(0xa0).at(0x1b).contents.utf8_lossy()
+  })
 }

@@ -3,6 +3,8 @@
 pub table Condition             | code: u8 {
   too_many_words                | 5
   too_many_operators            | 6
+  over_preferred_size           | 16
+  over_exceptional_size         | 17
   result_set_exists             | 21
   naming_not_agreed             | 22
   no_such_result_set            | 30

@@ -1,7 +1,11 @@
 // Writes the messages that the server sends. The numbers are the tags in the standard's ASN.1.
 import ./agreement { Agreement, Services, Sizes, min_message_size }
-import ./ber { bit_string, boolean, constructed, context, integer, primitive, universal }
-import ./diagnostic { Diagnostic }
+import ./ber {
+  Tag, bit_string, boolean, constructed, context, element_size, integer, integer_size, primitive,
+  universal,
+}
+import ./catalogue { database_name }
+import ./diagnostic { Condition, Diagnostic }
 import ./request { ReferenceId }
 
 // Why the server ends a session, with the standard's close reason and a message for the user.
@@ -77,14 +81,105 @@ pub fn failed_search(id: ReferenceId?, why: Diagnostic) -> List<u8> {
   constructed(context(23), fields)
 }
 
-pub fn search(id: ReferenceId?, hit_count: Size) -> List<u8> {
-  claim result.size <= min_message_size
+// What a response has for one position of a result set: its record, or why that's too large.
+pub type Item = record(Str) | over_preferred | over_exceptional
 
-  fields = reference(id)
-    + integer(context(23), hit_count)
-    + integer(context(24), 0)
-    + integer(context(25), min(hit_count, 1))
-    + boolean(context(22), true)
-    + integer(context(27), 0)
-  constructed(context(23), fields)
+pub data Batch { items: List<Item>, next_position: Size, is_complete: Bool }
+
+pub spec fn Batch.items_size(self) -> Int { @items.sum(item => item.size()) }
+
+const sutrs: [u8; 7] = [0x2a, 0x86, 0x48, 0xce, 0x13, 5, 101]  // 1.2.840.10003.5.101
+
+pub fn Item.size(self) -> Int {
+  content_size = match self {
+    :record(text) => {
+      string = element_size(universal(27), text.size)
+      external = element_size(universal(6), sutrs.size) + element_size(context(0), string)
+      element_size(context(1), element_size(universal(8), external))
+    }
+    :over_preferred | :over_exceptional => 18
+  }
+
+  name = element_size(context(0), database_name.size)
+  element_size(universal(16), name + element_size(context(1), content_size))
+}
+
+// Writes a NamePlusRecord.
+fn Item.encode(self) -> List<u8> {
+  claim result.size == @size()
+
+  content = match self {
+    :record(text) => {
+      string = primitive(universal(27), text)
+      external = primitive(universal(6), sutrs) + constructed(context(0), string)
+      constructed(context(1), constructed(universal(8), external))
+    }
+    :over_preferred => surrogate(:over_preferred_size)
+    :over_exceptional => surrogate(:over_exceptional_size)
+  }
+
+  name = primitive(context(0), database_name)
+  constructed(universal(16), name + constructed(context(1), content))
+}
+
+fn surrogate(condition: Condition) -> List<u8> {
+  constructed(context(2), constructed(universal(16), diagnostic_fields(Diagnostic(condition))))
+}
+
+// The part of a response that goes around its records. It's a Search's if it has a hit count, and
+// otherwise a Present's.
+pub data Envelope { id: ReferenceId?, hit_count: Size? }
+
+table PresentStatus | code: u8 {
+  success           | 0
+  cut_to_fit        | 2  // partial-2
+  failure           | 5
+}
+
+// The size of the whole response, if it has `count` items that take `items_size` bytes.
+pub fn Envelope.size_with(self, count: Size, next_position: Size, items_size: Size) -> Int {
+  var size = integer_size(context(24), count) + integer_size(context(25), next_position)
+  size += integer_size(context(27), 0)
+  if @id is some(id) { size += element_size(context(2), id.size) }
+  if @hit_count is some(hits) {
+    size += integer_size(context(23), hits) + element_size(context(22), 1)
+  }
+
+  if count > 0 { size += element_size(context(28), items_size) }
+  element_size(@tag(), size)
+}
+
+pub fn Envelope.with_batch(self, batch: Batch) -> List<u8> {
+  claim result.size == @size_with(batch.items.size, batch.next_position, batch.items_size())
+
+  var encoded = List<u8>()
+  for at, item in batch.items {
+    invariant encoded.size == batch.items[..at].sum(each => each.size())
+
+    encoded.append(item.encode())
+  }
+
+  records = if batch.items.is_empty() { List<u8>() } else { constructed(context(28), encoded) }
+  status: PresentStatus = if batch.is_complete { :success } else { :cut_to_fit }
+  @around(batch.items.size, batch.next_position, status, records)
+}
+
+fn Envelope.tag(self) -> Tag {
+  context(if @hit_count is none { 25 } else { 23 })
+}
+
+fn Envelope.around(
+  self,
+  count: Size,
+  next_position: Size,
+  status: PresentStatus,
+  records: [u8],
+) -> List<u8> {
+  var fields = reference(@id)
+  if @hit_count is some(hits) { fields += integer(context(23), hits) }
+  fields += integer(context(24), count) + integer(context(25), next_position)
+  if @hit_count is not none { fields += boolean(context(22), true) }
+  fields += integer(context(27), status.code)
+  fields.extend(records)
+  constructed(@tag(), fields)
 }

@@ -5,7 +5,7 @@ import ./catalogue { Catalogue, database_name }
 import ./diagnostic { Diagnostic }
 import ./query { ResultSets }
 import ./request { ReferenceId, Request, Search }
-import ./response { Ending }
+import ./response { Batch, Ending, Envelope }
 
 pub const max_result_sets = 256
 const max_name_size = 128
@@ -39,7 +39,8 @@ fn Session.answer_search(
   search: Search,
 ) -> List<u8> {
   hit_count = @save_matches(collection, search) catch why { return response.failed_search(id, why) }
-  response.search(id, hit_count)
+  batch = Batch { items: [], next_position: min(hit_count, 1), is_complete: true }
+  Envelope { id, hit_count }.with_batch(batch)
 }
 
 // Runs a search, saves what it finds, and returns how many records that is.
