@@ -73,6 +73,10 @@ pub fn search_request(
   element(0xb6, fields)
 }
 
+pub fn present_request(name: [u8], start: Int, count: Int, extra: [u8] = []) -> List<u8> {
+  element(0xb8, concat([element(0x9f1f, name), number(0x9e, start), number(0x9d, count), extra]))
+}
+
 // An element of a response. Its size includes its header.
 pub data Node { tag: Int, size: Int, contents: List<u8> }
 

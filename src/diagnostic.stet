@@ -3,10 +3,13 @@
 pub table Condition             | code: u8 {
   too_many_words                | 5
   too_many_operators            | 6
+  out_of_range                  | 13
   over_preferred_size           | 16
   over_exceptional_size         | 17
   result_set_exists             | 21
   naming_not_agreed             | 22
+  unsupported_element_set       | 25
+  element_set_not_generic       | 26
   no_such_result_set            | 30
   unsupported_query_type        | 107
   unsupported_operator          | 110
@@ -25,6 +28,9 @@ pub table Condition             | code: u8 {
   illegal_name                  | 128
   unsupported_term_type         | 229
   no_such_database              | 235
+  unsupported_record_syntax     | 239
+  unsupported_additional_ranges | 243
+  unsupported_composition       | 244
   unsupported_restriction       | 245
   unsupported_complex_attribute | 246
 }

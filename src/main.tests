@@ -2,8 +2,8 @@
 import tasks
 import server/scenarios { checkpoint, run_command, send_sigterm, wait, write_bytes }
 import ./client {
-  Node, SearchOptions, close_request, combine, element, hex, init_request, result_set,
-  search_request, term,
+  Node, SearchOptions, close_request, combine, element, hex, init_request, present_request,
+  result_set, search_request, term,
 }
 
 const sample: [u8] = embed "../examples/objects.jsonl"
@@ -239,5 +239,88 @@ test "a search needs the one database, a legal name, and what Init agreed" with 
 
     expect close_reason("b", init_request(options: "00") + search_request("s", term("bowl"))) == 6
     expect close_reason("c", search_request("s", term("bowl"))) == 6
+  })
+}
+
+test "Present sends plain-text records, with no confidential location" with scenarios {
+  with_server(() => {
+    _ = ask("a", init_request())
+    _ = hits("a", term("bowl"), "1")
+    expect ask("a", present_request("1", 1, 9)).records() == [
+      "Title: Blue and white bowl\nMaker: Jingdezhen kilns\nDate: c. 1720\n"
+        + "Materials: porcelain, cobalt\nLocation: Gallery 2\n",
+      "Title: Offering bowl\nMaterials: gold\n",
+      "Title: Sugar bowl\nMaker: Hester Bateman\nDate: 1784\nMaterials: silver\n",
+    ]
+
+    reply = write_bytes("a", hex("b8 14 9f1f0131 9e0102 9d0101 9f68072a8648ce130565"), 1s)
+    header = "b94e 980101 990103 9b0100 bc43 3041 8007 44656661756c74"
+    external = "a136 a134 2832 0607 2a8648ce130565 a027 1b25"
+    expect reply.bytes() == hex(header + external) + "Title: Offering bowl\nMaterials: gold\n".bytes
+  })
+}
+
+// The titles begin with their positions, and have these sizes.
+fn titles_of_sizes(sizes: [Int]) -> Text {
+  List
+    .filled_by(sizes.size, at => `{"title":"` + "{at + 1} pot ".pad_end(sizes[at], 'x') + `"}`)
+    .join("\n")
+}
+
+// Gives the start of each record, and then the next position and the present status.
+fn summary(reply: Node) -> Text {
+  records = reply.records().map(text => text.trim_prefix("Title: ").cut_text(" pot").0)
+  "{records.join(", ")}; next {reply.int(0x99)}; status {reply.int(0x9b)}"
+}
+
+test "Present stops at the preferred size, and a large record has to be asked for alone"
+    with scenarios {
+  with_catalogue(titles_of_sizes([150, 150, 150, 600, 2000, 10]), () => {
+    _ = ask("a", init_request(500, 1000))
+    _ = hits("a", term("pot"), "s")
+    expect summary(ask("a", present_request("s", 1, 6))) == "1, 2; next 3; status 2"
+    expect summary(ask("a", present_request("s", 3, 4)))
+      == "3, diagnostic 16, diagnostic 17, 6; next 0; status 0"
+    expect summary(ask("a", present_request("s", 4, 1))) == "4; next 5; status 0"
+    expect summary(ask("a", present_request("s", 5, 1))) == "diagnostic 17; next 6; status 0"
+    expect summary(ask("a", present_request("s", 2, 0))) == "; next 2; status 0"
+    expect summary(ask("a", present_request("s", 6, Int.max_value()))) == "6; next 0; status 0"
+  })
+}
+
+test "a response that's full of diagnostics still says that it stopped early" with scenarios {
+  with_catalogue(titles_of_sizes([300; 9]), () => {
+    _ = ask("a", init_request(256, 256))
+    _ = hits("a", term("pot"), "s")
+    reply = ask("a", present_request("s", 1, 9))
+    expect reply.records().size == 7 and reply.int(0x99) == 8 and reply.int(0x9b) == 2
+  })
+}
+
+test "a Present that can't be served gets a diagnostic, and the session goes on" with scenarios {
+  with_server(() => {
+    _ = ask("a", init_request())
+    _ = hits("a", term("bowl"), "s")
+    expect summary(ask("a", present_request("t", 1, 1))) == "; next 0; status 5"
+    expect ask("a", present_request("t", 1, 1)).refusal() == 30
+    for (start, count) in [(0, 1), (4, 1), (1, -1), (Int.min_value(), 1), (Int.max_value(), 9)] {
+      expect ask("a", present_request("s", start, count)).refusal() == 13
+    }
+
+    marc = "9f68 07 2a8648ce13050a"
+    for (extra, code) in [
+      (marc, 239),
+      ("b303 800158", 25),
+      ("b302 a100", 26),
+      ("bf815100", 244),
+      ("bf815400", 243),
+    ] {
+      expect ask("a", present_request("s", 1, 1, hex(extra))).refusal() == code
+    }
+
+    expect ask("a", present_request("s", 1, 3, hex("b303 800142"))).records().size == 3
+    _ = ask("b", init_request())
+    expect ask("b", present_request("s", 1, 1)).refusal() == 30
+    expect close_reason("c", init_request(options: "0780") + present_request("s", 1, 1)) == 6
   })
 }

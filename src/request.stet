@@ -13,7 +13,7 @@ pub type ReferenceId = List<u8> where it.size <= 64
 pub data Request { reference_id: ReferenceId?, operation: Operation }
 
 // `unsupported` is any other message, such as a Scan, a Sort or a response.
-pub type Operation = init(Proposal) | search(Search) | close | unsupported
+pub type Operation = init(Proposal) | search(Search) | present(Present) | close | unsupported
 
 pub data Search {
   result_set: List<u8>,
@@ -25,12 +25,18 @@ pub data Search {
 // A query that's well formed but not supported gets a diagnostic, and the session goes on.
 pub type ParsedQuery = valid(Query) | refused(Diagnostic)
 
+pub data Present { result_set: List<u8>, range: Range }
+
+// The records that are wanted. It has a refusal if they're wanted in a form that isn't supported.
+pub data Range { start: Int, count: Int, refusal: Diagnostic? }
+
 // Fails with Malformed or TooDeep, either of which is a protocol error.
 pub fn decode(message: [u8]) -> Request {
   [pdu] = ber.parse(message) else fail Malformed {}
   operation: Operation = match pdu.context_number() {
     20 => :init(decode_init(pdu))
     22 => :search(decode_search(pdu))
+    24 => :present(decode_present(pdu))
     48 => {
       _reason = pdu.required(211).integer()
       :close
@@ -73,4 +79,28 @@ fn decode_search(pdu: Element) -> Search {
 
 fn decode_query(element: Element) -> ParsedQuery {
   :valid(rpn.decode(element) catch Diagnostic(why) { return :refused(why) })
+}
+
+fn decode_present(pdu: Element) -> Present {
+  var refusal = format_refusal(pdu, 19)
+  if pdu.optional(209) is not none { refusal = Diagnostic(:unsupported_composition) }
+  if pdu.optional(212) is not none { refusal = Diagnostic(:unsupported_additional_ranges) }
+  range = Range { start: pdu.required(30).integer(), count: pdu.required(29).integer(), refusal }
+  Present { result_set: pdu.required(31).octets(), range }
+}
+
+const plain_text_syntax = "1.2.840.10003.5.101"  // SUTRS
+
+// Records come in one form, which serves as both the full and the brief element set.
+fn format_refusal(pdu: Element, element_set_tag: ber.TagNumber) -> Diagnostic? {
+  if pdu.optional(104) is some(preferred) {
+    syntax = preferred.object_identifier()
+    if syntax != plain_text_syntax { return Diagnostic(:unsupported_record_syntax, syntax) }
+  }
+
+  names = (try pdu.optional(element_set_tag)).only_child()
+  if names.context_number() != 0 { return Diagnostic(:element_set_not_generic) }
+  name = names.octets()
+  if name.equals_no_case_ascii("F") or name.equals_no_case_ascii("B") { return none }
+  Diagnostic(:unsupported_element_set, name)
 }

@@ -90,7 +90,11 @@ pub spec fn Batch.items_size(self) -> Int { @items.sum(item => item.size()) }
 
 const sutrs: [u8; 7] = [0x2a, 0x86, 0x48, 0xce, 0x13, 5, 101]  // 1.2.840.10003.5.101
 
+pub const min_item_size = 30
+
 pub fn Item.size(self) -> Int {
+  claim result >= min_item_size
+
   content_size = match self {
     :record(text) => {
       string = element_size(universal(27), text.size)
@@ -162,6 +166,14 @@ pub fn Envelope.with_batch(self, batch: Batch) -> List<u8> {
   records = if batch.items.is_empty() { List<u8>() } else { constructed(context(28), encoded) }
   status: PresentStatus = if batch.is_complete { :success } else { :cut_to_fit }
   @around(batch.items.size, batch.next_position, status, records)
+}
+
+// Says why none of the records can be sent.
+pub fn Envelope.with_refusal(self, why: Diagnostic) -> List<u8> {
+  claim result.size <= min_message_size
+
+  next_position = min(@hit_count else 0, 1)
+  @around(0, next_position, :failure, constructed(context(130), diagnostic_fields(why)))
 }
 
 fn Envelope.tag(self) -> Tag {

@@ -1,11 +1,13 @@
 // One client's session, from an accepted Init to its end. Nothing here waits or uses a port.
 import bitset { BitSet }
-import ./agreement { Agreement }
+import ./agreement { Agreement, Sizes }
+import ./batch { Room }
 import ./catalogue { Catalogue, database_name }
 import ./diagnostic { Diagnostic }
 import ./query { ResultSets }
-import ./request { ReferenceId, Request, Search }
+import ./request { Present, ReferenceId, Request, Search }
 import ./response { Batch, Ending, Envelope }
+import ./retrieval
 
 pub const max_result_sets = 256
 const max_name_size = 128
@@ -21,15 +23,43 @@ pub fn Session.new(agreement: Agreement) -> Session {
 
 // Returns the response, or fails if the request ends the session.
 pub fn Session.respond(edit self, collection: Catalogue, next: Request) -> List<u8> fails Ending {
+  // Only a Present of one record may be answered with more than the preferred size.
+  claim if succeeds {
+    sizes = @agreement.sizes
+    is_for_one = next.operation is :present(present) and present.range.count == 1
+    result.size <= if is_for_one { sizes.exceptional } else { sizes.preferred }
+  }
+
+  claim @agreement == old @agreement
+  claim if next.operation is not :search(_) { identical(@result_sets, old @result_sets) }
+
   match next.operation {
     :search(search) => {
       if not @agreement.services.search { fail Ending.not_agreed }
       @answer_search(collection, next.reference_id, search)
     }
+    :present(present) => {
+      if not @agreement.services.present { fail Ending.not_agreed }
+      @answer_present(collection, next.reference_id, present)
+    }
     :init(_) => fail Ending.second_init
     :close => fail Ending.finished
     :unsupported => fail Ending.unsupported
   }
+}
+
+fn Session.answer_present(
+  self,
+  collection: Catalogue,
+  id: ReferenceId?,
+  present: Present,
+) -> List<u8> {
+  envelope = Envelope { id, hit_count: none }
+  set = @result_sets.get(present.result_set)
+    else return envelope.with_refusal(Diagnostic(:no_such_result_set, present.result_set))
+  Sizes { preferred, exceptional } = @agreement.sizes
+  limit = if present.range.count == 1 { exceptional } else { preferred }
+  retrieval.fetch(collection, set, present.range, envelope, Room { limit, exceptional })
 }
 
 fn Session.answer_search(
