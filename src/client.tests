@@ -52,6 +52,7 @@ pub fn combine(operator: Int, left: [u8], right: [u8]) -> List<u8> {
 pub data SearchOptions {
   may_replace: Bool = true,
   databases: List<Text> = ["Default"],
+  bounds: (Int, Int, Int) = (0, 1, 0),  // small set, large set, and how many of a medium one
   extra: List<u8> = [],
 }
 
@@ -61,9 +62,9 @@ pub fn search_request(
   options: SearchOptions = SearchOptions {},
 ) -> List<u8> {
   fields = concat([
-    number(0x8d, 0),
-    number(0x8e, 1),
-    number(0x8f, 0),
+    number(0x8d, options.bounds.0),
+    number(0x8e, options.bounds.1),
+    number(0x8f, options.bounds.2),
     element(0x90, [if options.may_replace { 1 } else { 0 }]),
     element(0x91, name),
     element(0xb2, options.databases.flat_map(database => element(0x9f69, database))),

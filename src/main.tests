@@ -324,3 +324,44 @@ test "a Present that can't be served gets a diagnostic, and the session goes on"
     expect close_reason("c", init_request(options: "0780") + present_request("s", 1, 1)) == 6
   })
 }
+
+fn search_pots(bounds: (Int, Int, Int), extra: Str = "") -> Node {
+  ask("a", search_request("s", term("pot"), SearchOptions { bounds, extra: hex(extra) }))
+}
+
+test "a Search sends all of a small set, some of a medium one and none of a large one"
+    with scenarios {
+  with_catalogue(titles_of_sizes([9, 9, 9]), () => {
+    _ = ask("a", init_request())
+    expect summary(search_pots((3, 4, 1))) == "1, 2, 3; next 0; status 0"
+    expect summary(search_pots((2, 4, 2))) == "1, 2; next 3; status 0"
+    expect summary(search_pots((2, 4, 9))) == "1, 2, 3; next 0; status 0"
+    expect summary(search_pots((2, 3, 2))) == "; next 1; status 0"
+    expect summary(search_pots((-1, 9, -1))) == "; next 1; status 0"
+
+    nothing = ask("a", search_request("s", term("pan"), SearchOptions { bounds: (3, 4, 1) }))
+    expect nothing.hits() == 0 and summary(nothing) == "; next 0; status 0"
+  })
+}
+
+test "a Search never uses the exceptional size, even for one record" with scenarios {
+  with_catalogue(titles_of_sizes([600, 150, 150, 150]), () => {
+    _ = ask("a", init_request(500, 1000))
+    expect summary(search_pots((0, 9, 1))) == "diagnostic 16; next 2; status 0"
+    expect summary(search_pots((9, 10, 0))) == "diagnostic 16, 2, 3; next 4; status 2"
+  })
+}
+
+test "a Search saves its set even if the records can't be sent in the form it asks for"
+    with scenarios {
+  with_catalogue(titles_of_sizes([9, 9, 9]), () => {
+    _ = ask("a", init_request())
+    odd_small_set = "bf6403 800158"
+    expect search_pots((2, 4, 2), odd_small_set).records().size == 2
+
+    refused = search_pots((3, 4, 2), odd_small_set)
+    expect refused.hits() == 3 and refused.refusal() == 25
+    expect summary(refused) == "; next 1; status 5"
+    expect ask("a", present_request("s", 1, 3)).records().size == 3
+  })
+}

@@ -20,6 +20,27 @@ pub data Search {
   may_replace: Bool,
   databases: List<List<u8>>,
   query: ParsedQuery,
+  piggyback: Piggyback,
+}
+
+// Which records to send with a Search's response. That depends on how many are found.
+pub data Piggyback {
+  small_set_upper_bound: Int,
+  large_set_lower_bound: Int,
+  medium_set_count: Int,
+  small_set_refusal: Diagnostic?,
+  medium_set_refusal: Diagnostic?,
+}
+
+// All of a small set, none of a large one, and the first few of any other.
+pub fn Piggyback.range(self, hit_count: Size) -> Range? {
+  if hit_count == 0 { return none }
+  if hit_count <= @small_set_upper_bound {
+    return Range { start: 1, count: hit_count, refusal: @small_set_refusal }
+  }
+
+  if hit_count >= @large_set_lower_bound or @medium_set_count <= 0 { return none }
+  Range { start: 1, count: @medium_set_count, refusal: @medium_set_refusal }
 }
 
 // A query that's well formed but not supported gets a diagnostic, and the session goes on.
@@ -74,6 +95,13 @@ fn decode_search(pdu: Element) -> Search {
     may_replace: pdu.required(16).boolean(),
     databases: pdu.required(18).children().map(name => name.octets()),
     query: decode_query(pdu.required(21).only_child()),
+    piggyback: Piggyback {
+      small_set_upper_bound: pdu.required(13).integer(),
+      large_set_lower_bound: pdu.required(14).integer(),
+      medium_set_count: pdu.required(15).integer(),
+      small_set_refusal: format_refusal(pdu, 100),
+      medium_set_refusal: format_refusal(pdu, 101),
+    },
   }
 }
 

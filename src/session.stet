@@ -69,8 +69,16 @@ fn Session.answer_search(
   search: Search,
 ) -> List<u8> {
   hit_count = @save_matches(collection, search) catch why { return response.failed_search(id, why) }
-  batch = Batch { items: [], next_position: min(hit_count, 1), is_complete: true }
-  Envelope { id, hit_count }.with_batch(batch)
+  envelope = Envelope { id, hit_count }
+  range = search.piggyback.range(hit_count) else return envelope.with_batch(Batch {
+    items: [],
+    next_position: min(hit_count, 1),
+    is_complete: true,
+  })
+
+  set = @result_sets.get(search.result_set) else panic("the search has just saved this set")
+  Sizes { preferred, exceptional } = @agreement.sizes
+  retrieval.fetch(collection, set, range, envelope, Room { limit: preferred, exceptional })
 }
 
 // Runs a search, saves what it finds, and returns how many records that is.
