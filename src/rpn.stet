@@ -8,7 +8,7 @@ import ./query { Operator, Query }
 import ./words { words_of }
 
 // These bound the work that one search can ask for.
-const max_operators = 100
+pub const max_operators = 100
 const max_words = 256
 
 const bib1_attributes = "1.2.840.10003.3.1"

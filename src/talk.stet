@@ -2,19 +2,27 @@
 import net
 import tasks
 import server/listener
-import ./agreement { Agreement }
+import ./agreement { Agreement, max_message_size }
 import ./ber
 import ./catalogue { Catalogue }
 import ./request { Request, max_request_size }
 import ./response { Ending }
-import ./session { Session }
+import ./rpn { max_operators }
+import ./session { Session, max_result_sets }
 
-pub const options: listener.Options = listener.Options {
-  idle_timeout: 15m,  // A researcher reads and thinks between requests.
-  request_read_timeout: 30s,
-  shutdown_timeout: 4s,
-  files_per_connection: 0,
-  limits: tasks.Limits { cpu: :per_slice(10s), memory: 16 << 20 },
+pub fn options(collection: Catalogue) -> listener.Options {
+  // A set has a bit for each record, and may have as much again in spare capacity. A query holds
+  // one for each of its operators, and a response is copied a few times as it's wrapped.
+  set_size = collection.records.size / 4
+  memory = (max_result_sets + max_operators) * set_size + 8 * max_message_size
+  listener.Options {
+    idle_timeout: 15m,  // A researcher reads and thinks between requests.
+    request_read_timeout: 30s,
+    shutdown_timeout: 4s,
+    files_per_connection: 0,
+    memory_per_connection: memory,
+    limits: tasks.Limits { cpu: :per_slice(10s), memory: 2 * memory },
+  }
 }
 
 pub fn handle_connection(edit connection: listener.Connection, collection: Catalogue) {

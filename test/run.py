@@ -16,7 +16,7 @@ sys.path.insert(0, os.path.join(os.path.dirname(os.path.abspath(__file__)), ".."
 from client import Refused, Session, element, number
 
 PORT = int(os.environ["PORT"])
-RECORDS = int(os.environ.get("RECORDS", 100_000))
+RECORDS = int(os.environ.get("RECORDS", 500_000))
 MIB = 1 << 20
 LARGE_SIZES = [MIB - 200, MIB]
 
