@@ -1,6 +1,7 @@
 // Why a request, or one of its records, can't be served. The codes are those of Bib-1.
 
 pub table Condition             | code: u8 {
+  interrupted                   | 2
   too_many_words                | 5
   too_many_operators            | 6
   out_of_range                  | 13

@@ -1,5 +1,6 @@
-// One client's session, from an accepted Init to its end. Nothing here waits or uses a port.
+// One client's session, from an accepted Init to its end.
 import bitset { BitSet }
+import cores
 import ./agreement { Agreement, Sizes }
 import ./batch { Room }
 import ./catalogue { Catalogue, database_name }
@@ -134,7 +135,10 @@ fn find_matches(collection: Catalogue, saved: ResultSets, search: Search) -> Bit
   }
 
   match search.query {
-    :valid(query) => query.evaluate(collection, saved)
+    // The heaviest query takes about a second for each million records, so it runs on another
+    // thread while this one serves the other sessions.
+    :valid(query) =>
+      cores.compute(() => query.evaluate(collection, saved)) else fail Diagnostic(:interrupted)
     :refused(why) => fail why
   }
 }

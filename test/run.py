@@ -77,6 +77,18 @@ def heaviest_search():
     assert Session("127.0.0.1", PORT).search("s", nested) == RECORDS
 
 
+def quick_search_beside_heavy_ones():
+    session = Session("127.0.0.1", PORT)
+    with ThreadPoolExecutor(8) as pool:
+        heavy = [pool.submit(heaviest_search) for _ in range(8)]
+        time.sleep(0.05)
+        with timed("  the quick one"):
+            assert session.search("s", "scroll") == 2
+        assert not all(search.done() for search in heavy)
+        for search in heavy:
+            search.result()
+
+
 def fill_every_result_set():
     session = Session("127.0.0.1", PORT, MIB, MIB)
     for name in range(256):
@@ -110,13 +122,23 @@ def many_clients():
         list(pool.map(visit, range(100)))
 
 
+CHECKS = [
+    fetch_everything,
+    fetch_largest_records,
+    heaviest_search,
+    quick_search_beside_heavy_ones,
+    fill_every_result_set,
+    largest_requests,
+    many_clients,
+]
+
 write_catalogue()
 command = [os.environ["PROGRAM"], "--listen", f"127.0.0.1:{PORT}", "--catalogue", "objects.jsonl"]
 server = subprocess.Popen(command, stdout=subprocess.PIPE)
 try:
     with timed("start"):
         assert server.stdout.readline().startswith(b"listening on")
-    for check in [fetch_everything, fetch_largest_records, heaviest_search, fill_every_result_set, largest_requests, many_clients]:
+    for check in CHECKS:
         with timed(check.__name__):
             check()
     server.terminate()
