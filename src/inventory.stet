@@ -44,7 +44,7 @@ BadLine is Shown {
 
 pub fn load(file: Path) -> List<Object> { parse(io.read(file)) }
 
-fn parse(contents: [u8]) -> List<Object> {
+pub fn parse(contents: [u8]) -> List<Object> {
   var entries = List<Entry>(), line_numbers = List<Int>(), line_number = 0
   for line in contents.split('\n') {
     line_number += 1
