@@ -8,6 +8,9 @@ import ./catalogue { Catalogue }
 import ./inventory
 import ./talk
 
+// Only the inventory reads the file, so nothing else can see a confidential location.
+claim never uses files except [inventory.load]
+
 data Options is cli.Cli {
   listen: net.Address,  // where clients connect
   catalogue: cli.File,  // the file of object records, with a JSON object on each line

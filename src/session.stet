@@ -17,7 +17,7 @@ pub type Session { pub readonly agreement: Agreement, result_sets: ResultSets = 
   claim @result_sets.size <= max_result_sets
 
 pub fn Session.new(agreement: Agreement) -> Session {
-  claim result.result_sets.is_empty()
+  claim result.agreement == agreement and result.result_sets.is_empty()
 
   Session { agreement }
 }
@@ -32,7 +32,12 @@ pub fn Session.respond(edit self, collection: Catalogue, next: Request) -> List<
   }
 
   claim @agreement == old @agreement
-  claim if next.operation is not :search(_) { identical(@result_sets, old @result_sets) }
+
+  // The only set that a request can change is the one that a Search names for its result.
+  claim every name: List<u8> {
+    is_named = next.operation is :search(search) and search.result_set == name
+    is_named or identical(@result_sets.get(name), (old @result_sets).get(name))
+  }
 
   match next.operation {
     :search(search) => {

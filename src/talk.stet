@@ -46,8 +46,13 @@ fn converse(edit connection: listener.Connection, collection: Catalogue) {
 
 // The session is a local variable, so no other connection can reach it, and it ends with this one.
 fn serve_session(edit connection: listener.Connection, collection: Catalogue, agreed: Agreement) {
+  // This covers every message that's sent here, whatever built it.
+  claim before listener.Connection.send(_, bytes) { bytes.size <= agreed.sizes.exceptional }
+
   var session = Session.new(agreed)
   loop {
+    invariant session.agreement == agreed
+
     next = read_request(edit connection)
     reply = session.respond(collection, next) catch ending {
       return connection.send(response.close(next.reference_id, ending))
