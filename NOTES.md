@@ -9,6 +9,9 @@
   record says that it's public.
 - **May a client learn that an object has a confidential location?** Here it may not, since that
   would mark out what's worth stealing. Such an object looks like one with no location.
+- **What if a public field mentions a confidential location?** The file is refused if a record names
+  its own, or if another record publishes the same location. Other records' titles aren't checked,
+  since a location such as "Store" would then rule out ordinary ones.
 
 ## Rules that must always hold
 1. Nobody can learn a confidential location: not from a record, a hit count or the order of results.
@@ -18,3 +21,19 @@
 5. A search finds exactly the objects that my query describes, or else says why it can't.
 6. My result sets are mine alone, and a search changes only the one that it names.
 7. Nothing that one client sends stops the server from serving the others.
+
+## Other rules
+- A search that fails drops any old set of its name, as the standard says, unless it was the name
+  that was refused or the replace indicator was off. A query may use the set that it replaces.
+- A Present that runs past the end of a set gets the records up to the end. One that starts outside
+  the set, or has a negative count, gets diagnostic 13.
+- A preferred size that's over the exceptional size is lowered to it.
+- A rejected Init gives the least sizes that are accepted, and the connection is then closed.
+- A version 3 client that didn't propose named result sets may only use the name `default`. A
+  version 2 client may use any. Sets' names are case-sensitive, and the database's name isn't.
+- A request before Init, a second Init, or a service that the client didn't propose is a protocol
+  error. Version 2 has no Close, but its clients are sent one too before they're disconnected.
+- A Search whose records are asked for in an unsupported form still succeeds and saves its set.
+- A date is text, so `1720` finds "c. 1720", but no search compares dates or looks inside a range.
+- A term with no letters or digits gets diagnostic 125.
+- Authentication and other optional fields that the server doesn't use are ignored.
