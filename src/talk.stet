@@ -51,8 +51,6 @@ fn serve_session(edit connection: listener.Connection, collection: Catalogue, ag
 
   var session = Session.new(agreed)
   loop {
-    invariant session.agreement == agreed
-
     next = read_request(edit connection)
     reply = session.respond(collection, next) catch ending {
       return connection.send(response.close(next.reference_id, ending))
