@@ -42,11 +42,46 @@ BadLine is Shown {
   }
 }
 
-pub fn load(file: Path) -> List<Object> { parse(io.read(file)) }
+pub fn load(file: Path) -> List<Object> uses files.read {
+  // The file's contents go to `parse` and nowhere else, not even to the log.
+  claim if succeeds {
+    any io.read(from, _) returned contents { from == file and result == parse(contents) }
+  }
 
-pub fn parse(contents: [u8]) -> List<Object> {
+  parse(io.read(file))
+}
+
+spec fn without_blanks(lines: [[u8]]) -> [[u8]] { lines.filter(line => line.trim().size > 0) }
+
+spec fn record_lines(contents: [u8]) -> [[u8]] { without_blanks(contents.parts('\n')) }
+
+// The object has all of the entry's fields, except for a location that isn't marked as public.
+spec fn Entry.is_shown_as(self, object: Object) -> Bool {
+  object.title == @title
+    and object.maker == @maker
+    and object.date == @date
+    and object.materials == @materials
+    and if @location_is_public { object.location == @location } else { object.location.size == 0 }
+}
+
+pub fn parse(contents: [u8]) -> List<Object> uses nothing {
+  // Each line gives one object, whatever is on the others.
+  claim if succeeds {
+    result.size == record_lines(contents).size and every at, line in record_lines(contents) {
+      json.decode_strict<Entry>(line) returns entry and entry.is_shown_as(result[at])
+    }
+  }
+
   var entries = List<Entry>(), line_numbers = List<Int>(), line_number = 0
   for line in contents.split('\n') {
+    spec lines = contents.parts('\n')
+
+    invariant line_number <= lines.size and _rest.remaining() == lines[line_number..]
+    invariant entries.size == without_blanks(lines[..line_number]).size
+    invariant every at, done in without_blanks(lines[..line_number]) {
+      json.decode_strict<Entry>(done) returns entry and entry == entries[at]
+    }
+
     line_number += 1
     if line.trim().is_empty() { continue }
     entry = json.decode_strict<Entry>(line) catch _ {
@@ -92,6 +127,19 @@ pub proof fn confidential_locations_change_nothing(a: [Entry], b: [Entry]) {
   }
 
   claim publish(a) == publish(b)
+}
+
+// The same holds of the files themselves, if the server accepts both.
+pub proof fn moving_confidential_objects_changes_nothing(a: [u8], b: [u8]) {
+  require record_lines(a).size == record_lines(b).size
+  require every at, line in record_lines(a) {
+    json.decode_strict<Entry>(line) returns entry
+      and json.decode_strict<Entry>(record_lines(b)[at]) returns other
+      and (entry == other
+        or (not entry.location_is_public and entry == Entry { ..other, location: entry.location }))
+  }
+
+  claim if parse(a) returns first and parse(b) returns second { first == second }
 }
 
 // The location's words, or none if it's public or isn't recorded.

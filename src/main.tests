@@ -168,6 +168,19 @@ test "a confidential location changes no hit count" with scenarios {
   })
 }
 
+test "two objects that look alike are two hits, wherever the second is kept" with scenarios {
+  second = each(`,"location":"Vault 1"`, `,"location":"Vault 2"`, "")
+  with_catalogue(
+    `{"title":"Coin","location":"Vault 1"}` + "\n" + `{"title":"Coin"` + second + "}",
+    () => {
+      _ = ask("a", init_request())
+      expect hits("a", term("coin")) == 2
+      expect ask("a", present_request("default", 1, 9)).records()
+        == ["Title: Coin\n", "Title: Coin\n"]
+    },
+  )
+}
+
 test "a result set can be reused and replaced, but only with leave" with scenarios {
   with_server(() => {
     _ = ask("a", init_request())

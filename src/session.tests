@@ -133,6 +133,39 @@ test "moving the confidential objects changes no byte of any response" (
   }
 }
 
+// An object that the public can't tell from any other with its title. It may have no location.
+data Twin { title: Word, before: Word?, after: Word? }
+
+fn twin_line(title: Word, location: Word?) -> Text {
+  kept = if location is some(word) { `,"location":"` + "{word} store" + `"` } else { "" }
+  `{"title":"` + "{title}" + `"` + kept + "}"
+}
+
+// The second file goes shelf by shelf, so its lines move along with the objects.
+test "objects that look alike give the same responses, whether they're kept together or apart" (
+  twins: List<Twin>,
+  steps: List<Step>,
+  size: Small,
+) {
+  first_file = twins.map(twin => twin_line(twin.title, twin.before))
+  by_shelf = twins.sorted_by(twin => twin.after.map(word => Int(word)) else -1)
+  second_file = by_shelf.map(twin => twin_line(twin.title, twin.after))
+  before = Catalogue.new(inventory.parse(first_file.join("\n")))
+  after = Catalogue.new(inventory.parse(second_file.join("\n")))
+
+  var first = new_session(size), second = new_session(size)
+  for word in Word.all {
+    step = Step.search(:a, :anywhere(word), true, 6)
+    reply = first.take_step(before, step)
+    expect reply.hits() == twins.count(twin => twin.title == word)
+    expect reply == second.take_step(after, step)
+  }
+
+  for step in steps {
+    expect first.take_step(before, step) == second.take_step(after, step)
+  }
+}
+
 test "a damaged request is answered or refused, and never causes a panic" (
   step: Step,
   damage: List<(u16, u8)>,
