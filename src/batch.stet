@@ -18,9 +18,30 @@ fn size_alone(envelope: Envelope, page: Page, at: Size) -> Int {
   envelope.size_with(1, page.position_after(at + 1), Item.record(page.texts[at]).size())
 }
 
+// The position that a response gives if its last record is the one at `last`.
+pub spec fn resumes_at(last: Size, total: Size) -> Size {
+  if last < total { last + 1 } else { 0 }
+}
+
+// What the client is owed for a record, given the position that follows it. Diagnostic 16 says that
+// a Present of just that record would work, so it goes by a Present's size even in a Search.
+pub spec fn item_owed(text: Str, next: Size, envelope: Envelope, room: Room) -> Item {
+  size = Item.record(text).size()
+  if envelope.size_with(1, next, size) <= room.limit { return :record(text) }
+  in_present = Envelope { id: envelope.id, hit_count: none }.size_with(1, next, size)
+  if in_present <= room.exceptional { :over_preferred } else { :over_exceptional }
+}
+
+spec fn Page.owed(self, at: Size, envelope: Envelope, room: Room) -> Item {
+  require at < @texts.size
+
+  item_owed(@texts[at], resumes_at(@start + at, @total), envelope, room)
+}
+
 // A record is too large only if it wouldn't fit even by itself. Otherwise it can wait for the next
 // response.
 fn item_for(envelope: Envelope, page: Page, at: Size, room: Room) -> Item {
+  claim result == page.owed(at, envelope, room)
   claim envelope.size_with(1, page.position_after(at + 1), result.size()) <= room.limit
 
   if size_alone(envelope, page, at) <= room.limit { return :record(page.texts[at]) }
@@ -37,15 +58,9 @@ pub fn pack(envelope: Envelope, page: Page, room: Room) -> Batch {
   claim envelope.size_with(result.items.size, result.next_position, result.items_size())
     <= room.limit
 
-  // It has the page's first records, in order, each one whole or else replaced by a diagnostic.
+  // It has the page's first records, in order, each one whole or else replaced by its diagnostic.
   claim result.items.size <= page.texts.size
-  claim every at, item in result.items {
-    if size_alone(envelope, page, at) <= room.limit {
-      item == :record(page.texts[at])
-    } else {
-      item is not :record(_)
-    }
-  }
+  claim every at, item in result.items { item == page.owed(at, envelope, room) }
 
   // It says to resume at the first record that it doesn't have.
   claim result.next_position
@@ -55,8 +70,9 @@ pub fn pack(envelope: Envelope, page: Page, room: Room) -> Batch {
   // It stops early only if one more wouldn't fit, and never before the first.
   claim if not result.is_complete {
     count = result.items.size
-    size = result.items_size() + item_for(envelope, page, count, room).size()
-    count >= 1 and envelope.size_with(count + 1, page.position_after(count + 1), size) > room.limit
+    size = result.items_size() + page.owed(count, envelope, room).size()
+    next = resumes_at(page.start + count, page.total)
+    count >= 1 and envelope.size_with(count + 1, next, size) > room.limit
   }
 
   var items = List<Item>(), items_size = 0

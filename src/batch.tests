@@ -1,4 +1,5 @@
 import ./client
+import ./request { ReferenceId }
 
 type TextSize = Int where 0 <= it <= 700
 type Limit = Int where 256 <= it <= 600
@@ -25,6 +26,18 @@ test "a record fits to the byte" {
   expect both.1 == [text, text] and both.2 == 128
   expect send(present, two, Room { limit: both.0, exceptional: 999 }) == both
   expect send(present, two, Room { limit: both.0 - 1, exceptional: 999 }) == (size, [text], 127)
+}
+
+// The positions are on both sides of 127, where the next one takes another byte.
+test "a Search gives diagnostic 17 only if a Present of that record alone wouldn't fit" {
+  text = "x".repeat(300)
+  page = Page { texts: [text], start: each(1, 126, 127, 200), total: 200 }
+  id: ReferenceId? = each(none, some(List.filled(64, u8(7))))
+  size = send(Envelope { id, hit_count: none }, page, Room { limit: 999, exceptional: 999 }).0
+  search = Envelope { id, hit_count: 200 }
+  expect send(search, page, Room { limit: 256, exceptional: size }).1 == ["diagnostic 16"]
+  expect send(search, page, Room { limit: size, exceptional: size }).1 == ["diagnostic 16"]
+  expect send(search, page, Room { limit: 256, exceptional: size - 1 }).1 == ["diagnostic 17"]
 }
 
 test "resuming gives each record once, whole or as a diagnostic" (
