@@ -77,6 +77,7 @@ Only tested: reading requests, the bytes of responses apart from their sizes, ti
 | main, talk | Options, and each connection's loop |
 | inventory, object | The file, and what of it is public |
 | catalogue, word_index, words | The records, and finding a term |
+| record_set | A set of records, its size and its pages. Its lemmas are in proofs/ |
 | ber, request, rpn, response, diagnostic | The wire format |
 | agreement, session, query | Init, result sets and Boolean queries |
 | retrieval, batch | Choosing the records that fit in a response |

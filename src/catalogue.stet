@@ -1,7 +1,7 @@
 // The records that clients search and fetch. They never change while the server runs.
-import bitset { BitSet }
 import text_search
 import ./object { Field, Object }
+import ./record_set { RecordSet }
 import ./word_index { WordIndex }
 
 // This is the name that most clients use unless they're told another.
@@ -38,11 +38,11 @@ fn plain_text(object: Object) -> Text {
   text
 }
 
-pub fn Catalogue.find(self, term: Term) -> BitSet {
-  var found = BitSet.new()
+pub fn Catalogue.find(self, term: Term) -> RecordSet {
+  var found = RecordSet.new()
   for at, word in term.words {
     is_prefix = term.is_truncated and at == term.words.size - 1
-    var with_word = BitSet.new()
+    var with_word = RecordSet.new()
     for field in term.fields {
       @indexes[Int(field)].add_matches(edit with_word, word, is_prefix)
     }

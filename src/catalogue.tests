@@ -24,14 +24,15 @@ test "the index finds what reading every record would" (
 ) {
   catalogue = Catalogue.new(sketches.map(sketch => sketch.object()))
   wanted = others.first_items(2)
-  found = catalogue.find(Term {
+  set = catalogue.find(Term {
     fields,
     words: (wanted + [last]).map(word => copy word.name),
     is_truncated,
   })
 
+  found = set.page(0, set.count())
   expect catalogue.records.size == sketches.size
-  expect found.list().all(at => at < sketches.size)
+  expect found.all(at => at < sketches.size)
   for at, record in catalogue.records {
     lines = record.lines().filter(line => fields.any(field => line.starts_with("{field.label}: ")))
     text = " {lines.join(" ").replace(",", "").lower_ascii()} "

@@ -1,13 +1,13 @@
 // A Boolean query, and the records that it finds.
-import bitset { BitSet }
 import ./catalogue { Catalogue, Term }
 import ./diagnostic { Diagnostic }
+import ./record_set { RecordSet }
 
 pub type Operator = both | either | first_only  // AND, OR and AND-NOT
 
 pub type Query = term(Term) | result_set(name: List<u8>) | combined(Operator, Query, Query)
 
-pub type ResultSets = Map<List<u8>, BitSet>
+pub type ResultSets = Map<List<u8>, RecordSet>
 
 // What a query means, for one record.
 pub spec fn Query.describes(self, record: Int, collection: Catalogue, saved: ResultSets) -> Bool {
@@ -34,7 +34,8 @@ pub spec fn Query.names_only(self, saved: ResultSets) -> Bool {
   }
 }
 
-pub fn Query.evaluate(self, collection: Catalogue, saved: ResultSets) -> BitSet fails Diagnostic {
+pub fn Query.evaluate(self, collection: Catalogue, saved: ResultSets) -> RecordSet
+    fails Diagnostic {
   claim succeeds == @names_only(saved)
   claim if succeeds {
     every record: Int { result.has(record) == @describes(record, collection, saved) }

@@ -1,11 +1,11 @@
 // One client's session, from an accepted Init to its end.
-import bitset { BitSet }
 import cores
 import ./agreement { Agreement, Sizes }
 import ./batch { Room }
 import ./catalogue { Catalogue, database_name }
 import ./diagnostic { Diagnostic }
 import ./query { ResultSets }
+import ./record_set { RecordSet }
 import ./request { Present, ReferenceId, Request, Search }
 import ./response { Batch, Ending, Envelope }
 import ./retrieval
@@ -132,7 +132,7 @@ fn Session.check_name(self, name: [u8], may_replace: Bool) {
   }
 }
 
-fn find_matches(collection: Catalogue, saved: ResultSets, search: Search) -> BitSet {
+fn find_matches(collection: Catalogue, saved: ResultSets, search: Search) -> RecordSet {
   if search.databases.size > 1 { fail Diagnostic(:too_many_databases, "1") }
   database = search.databases.first() else fail Diagnostic(:no_such_database)
   if not database.equals_no_case_ascii(database_name) {

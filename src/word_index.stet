@@ -1,5 +1,5 @@
 // Which records have each word, for one field.
-import bitset { BitSet }
+import ./record_set { RecordSet }
 import ./words { words_of }
 
 data Posting { word: Text, records: List<u32> }
@@ -23,7 +23,7 @@ pub fn WordIndex.new(record_count: Size, text_of: fn(Size) -> Text) -> WordIndex
 }
 
 // Adds the records that have this word, or with `is_prefix`, any word that begins with it.
-pub fn WordIndex.add_matches(self, edit found: BitSet, word: Str, is_prefix: Bool) {
+pub fn WordIndex.add_matches(self, edit found: RecordSet, word: Str, is_prefix: Bool) {
   for posting in @postings[@postings.partition_point(each => each.word < word)..] {
     is_match = if is_prefix { posting.word.starts_with(word) } else { posting.word == word }
     if not is_match { break }
