@@ -1,6 +1,6 @@
 // Chooses the records that go in one response.
 import ./agreement { MessageSize }
-import ./response { Batch, Envelope, Item }
+import ./response { Batch, Envelope, Item, min_item_size }
 
 // The texts of consecutive records in a result set of `total`. The set's first position is 1.
 pub data Page { texts: List<Str>, start: Size, total: Size }
@@ -57,6 +57,7 @@ pub fn pack(envelope: Envelope, page: Page, room: Room) -> Batch {
   // The response fits.
   claim envelope.size_with(result.items.size, result.next_position, result.items_size())
     <= room.limit
+  claim result.items.size * min_item_size <= room.limit
 
   // It has the page's first records, in order, each one whole or else replaced by its diagnostic.
   claim result.items.size <= page.texts.size
@@ -78,6 +79,7 @@ pub fn pack(envelope: Envelope, page: Page, room: Room) -> Batch {
   var items = List<Item>(), items_size = 0
   for at in 0..page.texts.size {
     invariant items.size == at and items_size == items.sum(each => each.size())
+    invariant at * min_item_size <= items_size <= room.limit
 
     item = item_for(envelope, page, at, room)
     size = envelope.size_with(at + 1, page.position_after(at + 1), items_size + item.size())

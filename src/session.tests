@@ -1,6 +1,8 @@
 // These give a session generated requests, as bytes, and compare its answers with a plain model's.
 import ./agreement { MessageSize, Services }
-import ./client { Node, SearchOptions, combine, present_request, result_set, search_request, term }
+import ./client {
+  Node, SearchOptions, combine, element, present_request, result_set, search_request, term,
+}
 import ./inventory
 
 // With so few of each, objects, terms and steps often share one.
@@ -48,17 +50,21 @@ fn catalogue_of(things: [Thing]) -> Catalogue {
   Catalogue.new(inventory.parse(file))
 }
 
-fn new_session(size: MessageSize) -> Session {
+fn new_session(size: MessageSize, extra_for_one: Size = 0) -> Session {
   services = Services { search: true, present: true, named_result_sets: true }
   Session.new(Agreement {
     version: :v3,
     services,
-    sizes: Sizes { preferred: size, exceptional: size },
+    sizes: Sizes { preferred: size, exceptional: size + extra_for_one },
   })
 }
 
+fn Session.ask(edit self, collection: Catalogue, bytes: [u8]) -> Node {
+  client.parse(@respond(collection, request.decode(bytes)))[0]
+}
+
 fn Session.take_step(edit self, collection: Catalogue, step: Step) -> Node {
-  client.parse(@respond(collection, request.decode(step.encode())))[0]
+  @ask(collection, step.encode())
 }
 
 // Returns the positions of the things that match, or none if a set is missing.
@@ -163,6 +169,66 @@ test "objects that look alike give the same responses, whether they're kept toge
 
   for step in steps {
     expect first.take_step(before, step) == second.take_step(after, step)
+  }
+}
+
+type Padding = Int where 0 <= it <= 450
+type IdSize = Int where 0 <= it <= 64
+
+// A session with room for anything shows how large a response would have been.
+test "resuming after a Search gives each match once, and a diagnostic says what a Present would do" (
+  objects: List<(Bool, Padding)>,
+  size: Small,
+  extra_for_one: u8,
+  id_size: IdSize,
+) {
+  var file = "", matches = List<Text>()
+  for at, (is_match, padding) in objects {
+    title = "{at.zero_pad(4)} {if is_match { "pot" } else { "pan" }} {"x".repeat(padding)}"
+    file.add(`{"title":"` + title + `"}` + "\n")
+    if is_match { matches.push("Title: {title}\n") }
+  }
+
+  collection = Catalogue.new(inventory.parse(file))
+  id = element(0x82, "i".repeat(id_size))
+  var session = new_session(size, extra_for_one), roomy = new_session(1 << 20)
+  search = search_request("s", term("pot"), SearchOptions { bounds: (9999, 9999, 0), extra: id })
+  _ = roomy.ask(collection, search)
+
+  var reply = session.ask(collection, search), received = List<Text>()
+  expect reply.hits() == matches.size
+  loop {
+    expect reply.size <= size and reply.at(0x82).contents == "i".repeat(id_size)
+    received.append(reply.records())
+    if reply.int(0x99) == 0 { break }
+    expect not reply.records().is_empty() and reply.int(0x99) == received.size + 1
+    reply = session.ask(collection, present_request("s", reply.int(0x99), 9999, id))
+  }
+
+  expect received.size == matches.size
+  for at, text in matches {
+    just_that = present_request("s", at + 1, 1, id)
+    fits_alone = roomy.ask(collection, just_that).size <= size + extra_for_one
+    expect session.ask(collection, just_that).records()
+      == [if fits_alone { text } else { "diagnostic 17" }]
+    expect received[at] == text or received[at] == "diagnostic {if fits_alone { 16 } else { 17 }}"
+  }
+}
+
+// The records are as small as can be, so this is where cutting the count down could lose one.
+test "a Present of small records stops only when one more wouldn't fit" {
+  collection = Catalogue.new(inventory.parse((`{"title":"a"}` + "\n").repeat(200)))
+  var roomy = new_session(1 << 20)
+  search = search_request("s", term("a"))
+  _ = roomy.ask(collection, search)
+  count = each(7, 8, 126, 127, 128, 200)
+  whole = roomy.ask(collection, present_request("s", 1, count))
+  expect whole.records().size == count
+
+  for (size, expected) in [(whole.size, count), (whole.size - 1, count - 1)] {
+    var session = new_session(size)
+    _ = session.ask(collection, search)
+    expect session.ask(collection, present_request("s", 1, 200)).records().size == expected
   }
 }
 
