@@ -22,8 +22,10 @@ pub fn Session.new(agreement: Agreement) -> Session {
   Session { agreement }
 }
 
-// Returns the response, or fails if the request ends the session.
-pub fn Session.respond(edit self, collection: Catalogue, next: Request) -> List<u8> fails Ending {
+// Returns the response, or fails if the request ends the session. Its `uses` list keeps out any
+// port through which one session could reach another's sets.
+pub fn Session.respond(edit self, collection: Catalogue, next: Request) -> List<u8> fails Ending
+    uses tasks {
   // Only a Present of one record may be answered with more than the preferred size.
   claim if succeeds {
     sizes = @agreement.sizes
@@ -37,6 +39,22 @@ pub fn Session.respond(edit self, collection: Catalogue, next: Request) -> List<
   claim every name: List<u8> {
     is_named = next.operation is :search(search) and search.result_set == name
     is_named or identical(@result_sets.get(name), (old @result_sets).get(name))
+  }
+
+  // A Search or a Present that was agreed in Init always gets its answer, and nothing else does.
+  claim match next.operation {
+    :search(search) if @agreement.services.search => {
+      succeeds
+        and any Session.answer_search(_, searched, id, asked) returned reply {
+          identical(searched, collection)
+            and id == next.reference_id
+            and identical(asked, search)
+            and reply == result
+        }
+    }
+    :present(present) if @agreement.services.present =>
+      succeeds and result == @answer_present(collection, next.reference_id, present)
+    else => fails
   }
 
   match next.operation {
@@ -60,6 +78,15 @@ fn Session.answer_present(
   id: ReferenceId?,
   present: Present,
 ) -> List<u8> {
+  // The records come from the set that's named, and have all of the room that was agreed.
+  claim if @result_sets.get(present.result_set) is some(named) {
+    sizes = @agreement.sizes
+    most = if present.range.count == 1 { sizes.exceptional } else { sizes.preferred }
+    room = Room { limit: most, exceptional: sizes.exceptional }
+    result
+      == retrieval.fetch(collection, named, present.range, Envelope { id, hit_count: none }, room)
+  }
+
   envelope = Envelope { id, hit_count: none }
   set = @result_sets.get(present.result_set)
     else return envelope.with_refusal(Diagnostic(:no_such_result_set, present.result_set))
@@ -74,6 +101,31 @@ fn Session.answer_search(
   id: ReferenceId?,
   search: Search,
 ) -> List<u8> {
+  // The hit count is the size of the set that was saved, and any records come from that set.
+  claim if Session.save_matches returned _ {
+    @result_sets.get(search.result_set) is some(saved)
+      and holds_matches(saved, search, collection, old @result_sets)
+      and {
+        hits = saved.members().size
+        around = Envelope { id, hit_count: hits }
+        sizes = @agreement.sizes
+        room = Room { limit: sizes.preferred, exceptional: sizes.exceptional }
+        result
+          == if search.piggyback.range(hits) is some(wanted) {
+            retrieval.fetch(collection, saved, wanted, around, room)
+          } else {
+            around.with_batch(Batch { items: [], next_position: min(hits, 1), is_complete: true })
+          }
+      }
+  }
+
+  // Otherwise the client is told why, and there was a reason.
+  claim Session.save_matches.calls.size == 1
+  claim every Session.save_matches failed why {
+    result == response.failed_search(id, why)
+      and (why.condition is :interrupted or not (old self).can_answer(search))
+  }
+
   hit_count = @save_matches(collection, search) catch why { return response.failed_search(id, why) }
   envelope = Envelope { id, hit_count }
   range = search.piggyback.range(hit_count) else return envelope.with_batch(Batch {
@@ -87,15 +139,50 @@ fn Session.answer_search(
   retrieval.fetch(collection, set, range, envelope, Room { limit: preferred, exceptional })
 }
 
+spec fn Session.may_save_as(self, name: List<u8>, may_replace: Bool) -> Bool {
+  name.size <= 128
+    and (name == "default" or @agreement.services.named_result_sets or @agreement.version is :v2)
+    and if @result_sets.has(name) { may_replace } else { @result_sets.size < 256 }
+}
+
+spec fn Session.can_answer(self, search: Search) -> Bool {
+  @may_save_as(search.result_set, search.may_replace)
+    and search.databases.size == 1
+    and search.databases[0].equals_no_case_ascii("Default")
+    and search.query is :valid(query)
+    and query.names_only(@result_sets)
+}
+
+// The set holds just what the query describes, going by the sets as they were before.
+spec fn holds_matches(
+  set: RecordSet,
+  search: Search,
+  collection: Catalogue,
+  before: ResultSets,
+) -> Bool {
+  search.query is :valid(query) and every record: Int {
+    set.has(record) == query.describes(record, collection, before)
+  }
+}
+
 // Runs a search, saves what it finds, and returns how many records that is.
 fn Session.save_matches(edit self, collection: Catalogue, search: Search) -> Size fails Diagnostic {
-  // The set holds just what the query describes, going by the sets as they were before.
   claim if succeeds {
-    search.query is :valid(query)
-      and @result_sets.get(search.result_set) is some(saved)
-      and every record: Int {
-        saved.has(record) == query.describes(record, collection, old @result_sets)
-      }
+    @result_sets.get(search.result_set) is some(saved)
+      and holds_matches(saved, search, collection, old @result_sets)
+      and result == saved.members().size
+  }
+
+  // A search that can be answered is, unless it's interrupted.
+  claim if (old self).can_answer(search) {
+    if fails why { why.condition is :interrupted }
+  } else {
+    fails
+  }
+
+  // After any other failure than a refused name, no set can be mistaken for this search's result.
+  claim if fails and (old self).may_save_as(search.result_set, search.may_replace) {
+    not @result_sets.has(search.result_set)
   }
 
   // No other set changes, and none is overwritten unless the client allowed that.
