@@ -60,6 +60,29 @@ test "a malformed, oversized or unsupported message is a protocol error" with sc
   })
 }
 
+// A Close of exactly this size. Its padding is a field that the server ignores.
+fn close_of_size(size: Int, is_indefinite: Bool) -> List<u8> {
+  if is_indefinite {
+    concat([hex("bf30 80 9f8153 01 00"), element(0x04, "x".repeat(size - 16)), hex("0000")])
+  } else {
+    close_request(element(0x04, "x".repeat(size - 29)))
+  }
+}
+
+test "a request may have exactly 64 KiB, and no more" with scenarios {
+  is_indefinite = each(false, true)
+  with_server(() => {
+    largest = close_of_size(65_536, is_indefinite)
+    expect largest.size == 65_536
+    expect close_reason("first", largest) == 0
+
+    // The limit is for each request, and not for all that has arrived.
+    expect close_reason("second", init_request() + largest) == 0
+    expect ask("over", close_of_size(65_537, is_indefinite)).at(0x83).contents
+      == "the request is too long"
+  })
+}
+
 test "a client that stalls partway through a message is dropped" with scenarios {
   with_server(() => {
     _ = write_bytes("a", hex("bf30 09"), 1s)
@@ -82,6 +105,11 @@ test "Init agrees on the version, the options and the sizes" with scenarios {
     expect older.at(0x82).contents == "id"
     expect older.at(0x83).contents == hex("00c000") and older.at(0x84).contents == hex("008000")
     expect older.int(0x85) == 300 and older.int(0x86) == 300
+
+    unequal = ask("c", init_request(500, 1000))
+    expect unequal.int(0x85) == 500 and unequal.int(0x86) == 1000
+    expect ask("only 1", init_request(versions: "0780")).at(0x83).contents == hex("00c000")
+    expect ask("only 2", init_request(versions: "0640")).at(0x83).contents == hex("00c000")
   })
 }
 
@@ -90,6 +118,7 @@ test "Init is rejected if a size is too small or no version is shared" with scen
   with_server(() => {
     reply = write_bytes("a", request, 1s)
     expect client.parse(reply.bytes()).map(node => node.at(0x8c).contents) == [[0]]
+    expect reply.bytes().starts_with(hex("b5 3a 8303 00e000 8403 00c002 8502 0100 8602 0100"))
     expect reply.is_closed()
   })
 }

@@ -26,6 +26,13 @@ pub fn options(collection: Catalogue) -> listener.Options {
 }
 
 pub fn handle_connection(edit connection: listener.Connection, collection: Catalogue) {
+  // The claims on what's sent would miss bytes that went to the socket another way.
+  claim never uses network.io except [
+    listener.Connection.send,
+    listener.Connection.read_exact,
+    listener.Connection.fill_buffer,
+  ]
+
   converse(edit connection, collection) catch Ending(ending) {
     connection.send(response.close(none, ending))
   }
@@ -33,6 +40,16 @@ pub fn handle_connection(edit connection: listener.Connection, collection: Catal
 
 // Fails with an Ending if a request can't be read, so that there's no reference id to repeat.
 fn converse(edit connection: listener.Connection, collection: Catalogue) {
+  // The session keeps to what the client proposed in its first request, and was then told.
+  claim before serve_session(_, _, kept) {
+    read_request.calls.size == 1
+      and last read_request(_) returned opening
+      and opening.operation is :init(proposed)
+      and agreement.negotiate(proposed) == kept
+      and last listener.Connection.send(_, told) returned _
+      and told == response.init(opening.reference_id, kept)
+  }
+
   first = read_request(edit connection)
   :init(proposal) = first.operation else {
     ending: Ending = if first.operation is :close { :finished } else { :no_init }
@@ -48,6 +65,12 @@ fn converse(edit connection: listener.Connection, collection: Catalogue) {
 fn serve_session(edit connection: listener.Connection, collection: Catalogue, agreed: Agreement) {
   // This covers every message that's sent here, whatever built it.
   claim before listener.Connection.send(_, bytes) { bytes.size <= agreed.sizes.exceptional }
+  claim before listener.Connection.send(_, bytes) {
+    bytes.size <= agreed.sizes.preferred
+      or (last read_request(_) returned asked
+        and asked.operation is :present(present)
+        and present.range.count == 1)
+  }
 
   var session = Session.new(agreed)
   loop {
@@ -61,6 +84,8 @@ fn serve_session(edit connection: listener.Connection, collection: Catalogue, ag
 }
 
 fn read_request(edit connection: listener.Connection) -> Request {
+  claim before request.decode(message) { message.size <= 65_536 }
+
   connection.mark_idle()  // A shutdown doesn't wait for a connection that is between requests.
   var framer = ber.Framer.new()
   loop {
