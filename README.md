@@ -60,6 +60,7 @@ A term matches a record that has all of its words in the chosen field, in any or
 | 64 KiB in a request, and 64 bytes in its reference id | Close, for a protocol error |
 | 15 minutes between requests, and 30 seconds to send one | Close, for lack of activity |
 | As many sessions as fit in half of the memory, at 8 MiB plus 89 bytes a record for each | Close, for lack of resources |
+| Half of those sessions for one address, once three quarters of them are taken | Close, for lack of resources |
 
 ## What's proved, and what's only tested
 Proved:

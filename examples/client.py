@@ -75,8 +75,8 @@ def describe(diagnostic):
 
 
 class Session:
-    def __init__(self, host, port, preferred=1 << 16, exceptional=1 << 20):
-        self.socket = socket.create_connection((host, port), timeout=60)
+    def __init__(self, host, port, preferred=1 << 16, exceptional=1 << 20, source=None):
+        self.socket = socket.create_connection((host, port), timeout=60, source_address=source)
         self.input = self.socket.makefile("rb")
         proposal = element(0x83, b"\x05\xe0") + element(0x84, b"\x01\xc0\x02")
         reply = self.ask(element(0xB4, proposal, number(0x85, preferred), number(0x86, exceptional)))

@@ -15,7 +15,7 @@ pub fn options(collection: Catalogue) -> listener.Options {
   // one for each of its operators, and a response is copied a few times as it's wrapped.
   set_size = collection.records.size / 4
   memory = (max_result_sets + max_operators) * set_size + 8 * max_message_size
-  listener.Options {
+  var chosen = listener.Options {
     idle_timeout: 15m,  // A researcher reads and thinks between requests.
     request_read_timeout: 30s,
     shutdown_timeout: 4s,
@@ -23,6 +23,10 @@ pub fn options(collection: Catalogue) -> listener.Options {
     memory_per_connection: memory,
     limits: tasks.Limits { cpu: :per_slice(10s), memory: 2 * memory },
   }
+
+  // By default, an address on a private network could hold every session.
+  chosen.max_per_address = max(chosen.effective_max_connections() / 2, 1)
+  chosen
 }
 
 pub fn handle_connection(edit connection: listener.Connection, collection: Catalogue) {
