@@ -247,6 +247,43 @@ test "sessions that use the same name at once each keep their own set" with scen
   })
 }
 
+type Mischief = garbage | stalls | hangs_up | never_reads
+
+fn make_mischief(mischief: Mischief) {
+  search = search_request("s", term("pot"))
+  bytes = match mischief {
+    :garbage => hex("b6 03 ffffff")
+    :stalls | :hangs_up => copy search[..search.size - 1]
+    :never_reads => search + List.filled(40, present_request("s", 1, 3)).join([])
+  }
+
+  _ = ask(mischief.name, init_request(1 << 20, 1 << 20))
+  _ = write_bytes(mischief.name, bytes, 0s)
+  if mischief is :hangs_up { scenarios.close(mischief.name) }
+}
+
+test "a client is served while others send garbage, stall, hang up or stop reading" with scenarios {
+  with_catalogue(titles_of_sizes([9, 9, 20_000]), () => {
+    since = checkpoint()
+    _ = simulate(only: [], () => tasks.map_index(Mischief.all.size + 1, i => {
+      if Mischief.all.get(i) is some(mischief) { return make_mischief(mischief) }
+      _ = ask("a", init_request())
+      for _ in 0..3 { expect hits("a", term("pot"), "s") == 3 }
+    }))
+
+    for _ in 0..2 {
+      expect summary(ask("a", present_request("s", 1, 2))) == "1, 2; next 3; status 0"
+      wait(2m)
+    }
+
+    // The server did have to wait for the one that stopped reading, and then dropped it.
+    expect since.was_logged("didn't read anything")
+    expect write_bytes("never_reads", [], 1s).is_closed()
+    expect ask("new", init_request()).int(0x85) == 4096
+    expect since.exit_codes().is_empty()
+  })
+}
+
 test "a session may have 256 result sets, and can still replace one" with scenarios {
   with_server(() => {
     _ = ask("a", init_request())
