@@ -15,6 +15,8 @@ fn Page.position_after(self, count: Size) -> Size {
 }
 
 fn size_alone(envelope: Envelope, page: Page, at: Size) -> Int {
+  require at < page.texts.size
+
   envelope.size_with(1, page.position_after(at + 1), Item.record(page.texts[at]).size())
 }
 
@@ -41,6 +43,7 @@ spec fn Page.owed(self, at: Size, envelope: Envelope, room: Room) -> Item {
 // A record is too large only if it wouldn't fit even by itself. Otherwise it can wait for the next
 // response.
 fn item_for(envelope: Envelope, page: Page, at: Size, room: Room) -> Item {
+  require at < page.texts.size
   claim result == page.owed(at, envelope, room)
   claim envelope.size_with(1, page.position_after(at + 1), result.size()) <= room.limit
 

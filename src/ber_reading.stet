@@ -8,6 +8,8 @@ data Header { tag: Tag, is_constructed: Bool, length: Size?, size: Size }
 
 // Returns none if the bytes end partway through the header.
 fn read_header(bytes: [u8]) -> Header? {
+  claim if succeeds and result is some(header) { 2 <= header.size <= bytes.size }
+
   first = try bytes.first()
   var number = Int(first & 0x1f), size = 1
   if number == 0x1f {
@@ -50,7 +52,25 @@ pub fn Framer.new() -> Framer { Framer {} }
 
 // Returns the element's size once all of it is in `bytes`, which is everything received so far.
 pub fn Framer.find_end(edit self, bytes: [u8]) -> Size? {
+  claim if succeeds and result is some(size) { size <= bytes.size }
+
+  // There's room in it for its header, and for the zeros that end an indefinite length.
+  claim if succeeds and result is some(size) and old @least_size == 0 and old @open_count == 0 {
+    read_header(bytes) is some(first)
+      and first.size + (if first.length is none { 2 } else { 0 }) <= size
+  }
+
   while @least_size == 0 or @open_count > 0 {
+    invariant if old @least_size == 0 and old @open_count == 0 {
+      if @least_size == 0 {
+        @open_count == 0
+      } else {
+        read_header(bytes) returns some(first)
+          and first.size + (if first.length is none and @open_count == 0 { 2 } else { 0 })
+            <= @least_size
+      }
+    }
+
     header = try read_header(try bytes.slice(@least_size, bytes.size))
     if header.tag == universal(0) {
       if @open_count == 0 or header.size != 2 or header.length != 0 { fail Malformed {} }

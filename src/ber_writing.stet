@@ -32,7 +32,9 @@ fn length_bytes(length: Size) -> List<u8> {
   concat([[u8(0x80 + byte_count(length))], big_endian(length, byte_count(length))])
 }
 
-pub fn element_size(tag: Tag, content_size: Size) -> Int {
+pub fn element_size(tag: Tag, content_size: Int) -> Int {
+  require 0 <= content_size <= 1 << 57  // A caller may ask about a Size with some fields added.
+
   tag_size = if tag.number < 31 { 1 } else if tag.number < 128 { 2 } else { 3 }
   length_size = if content_size < 128 { 1 } else { 1 + byte_count(content_size) }
   tag_size + length_size + content_size

@@ -9,6 +9,7 @@ pub const database_name = "Default"
 
 // A record is known by its position in `records`. There's an index for each Field, in order.
 pub type Catalogue { pub readonly records: List<Text>, indexes: List<WordIndex> }
+  claim @indexes.size == Field.all.size
 
 // Matches a record that has all of these words, each in one of these fields. If it's truncated, the
 // last only has to begin a word. The words come from `words_of`.
@@ -36,6 +37,10 @@ fn plain_text(object: Object) -> Text {
   }
 
   text
+}
+
+pub fn Catalogue.text_of(self, record: Size) -> Str {
+  @records.get(record) else panic("a result set holds only this catalogue's records")
 }
 
 pub fn Catalogue.find(self, term: Term) -> RecordSet {

@@ -178,6 +178,8 @@ fn has_run(words: [Text], run: [Text]) -> Bool {
 
 // Finds an entry that would publish a location which another keeps confidential, and that other.
 fn find_exposed_location(entries: [Entry]) -> (Size, Size)? {
+  claim if result is some((one, other)) { one < entries.size and other < entries.size }
+
   var confidential = Map<List<Text>, Size>()
   for at, entry in reverse entries { confidential[entry.secret_words() else continue] = at }
   for at, entry in entries {

@@ -1,4 +1,5 @@
 // A Z39.50 server for searching a museum's object records.
+must only panic explicitly
 
 import cli
 import net

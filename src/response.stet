@@ -55,6 +55,8 @@ pub fn init(id: ReferenceId?, agreed: Agreement?) -> List<u8> {
 }
 
 fn bit(number: Int, is_on: Bool) -> u16 {
+  require 0 <= number < 16
+
   if is_on { u16(0x8000) >> number } else { 0 }
 }
 

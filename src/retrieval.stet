@@ -87,7 +87,7 @@ fn choose(
 
   // One more than could ever fit is enough to find that the response has to stop early.
   count = min(range.count, room.limit / min_item_size + 1)
-  texts = set.page(range.start - 1, count).map(record => collection.records[record][..])
+  texts = set.page(range.start - 1, count).map(record => collection.text_of(record))
   batch.pack(envelope, Page { texts, start: range.start, total }, room)
 }
 

@@ -61,8 +61,11 @@ fn decode_operand(operand: Element, edit counts: Counts) -> Query {
   match operand.context_number() {
     102 => {
       term = decode_term(operand)
+      if counts.words + term.words.size > max_words {
+        fail Diagnostic(:too_many_words, "{max_words}")
+      }
+
       counts.words += term.words.size
-      if counts.words > max_words { fail Diagnostic(:too_many_words, "{max_words}") }
       :term(term)
     }
     31 => :result_set(operand.octets())

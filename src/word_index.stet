@@ -11,9 +11,10 @@ pub type WordIndex { postings: List<Posting> }
 pub fn WordIndex.new(record_count: Size, text_of: fn(Size) -> Text) -> WordIndex {
   var records_by_word = Map<Text, List<u32>>()
   for record in 0..record_count {
+    number = u32.of(record) else panic("a catalogue has fewer than 2^32 records")
     for word in words_of(text_of(record)) {
       edit records = records_by_word.get_or_insert(word, [])
-      if records.last() != u32(record) { records.push(u32(record)) }
+      if records.last() != number { records.push(number) }
     }
   }
 
