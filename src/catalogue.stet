@@ -3,12 +3,18 @@ import text_search
 import ./object { Field, Object }
 import ./record_set { RecordSet }
 import ./word_index { WordIndex }
+import ./words { words_of }
 
 // This is the name that most clients use unless they're told another.
 pub const database_name = "Default"
 
 // A record is known by its position in `records`. There's an index for each Field, in order.
-pub type Catalogue { pub readonly records: List<Text>, indexes: List<WordIndex> }
+// `objects` has the one that each record came from, for the claims to go by.
+pub type Catalogue {
+  pub readonly records: List<Text>,
+  indexes: List<WordIndex>,
+  objects: ProofOnly<List<Object>>,
+}
   claim @indexes.size == Field.all.size
 
 // Matches a record that has all of these words, each in one of these fields. If it's truncated, the
@@ -16,6 +22,15 @@ pub type Catalogue { pub readonly records: List<Text>, indexes: List<WordIndex> 
 pub data Term { fields: List<Field>, words: List<Text>, is_truncated: Bool }
 
 pub fn Catalogue.new(take objects: List<Object>) -> Catalogue {
+  // Each object has one record, which shows its fields and is found by their words.
+  claim is_permutation(result.objects, objects) and result.records.size == objects.size
+  claim every record, object in result.objects { result.records[record] == plain_text(object) }
+  claim every field: Field {
+    words = result.indexes[Int(field)].words
+    words.size == objects.size
+      and every record, object in result.objects { words[record] == words_of(object.field(field)) }
+  }
+
   // A museum's file may go shelf by shelf, and then its order would show what's kept together. So
   // the order depends only on what's public.
   var sorted = List<(Text, Text, Object)>()
@@ -26,7 +41,11 @@ pub fn Catalogue.new(take objects: List<Object>) -> Catalogue {
   sorted.sort_by(row => (row.0[..], row.1[..]))
 
   indexes = Field.all.map(field => WordIndex.new(sorted.size, at => copy sorted[at].2.field(field)))
-  Catalogue { records: sorted.map(row => copy row.1), indexes }
+  Catalogue {
+    records: sorted.map(row => copy row.1),
+    indexes,
+    objects: proof_only(sorted.map(row => row.2)),
+  }
 }
 
 // An empty field has no line, so a confidential location looks like one that isn't recorded.
@@ -43,12 +62,38 @@ pub fn Catalogue.text_of(self, record: Size) -> Str {
   @records.get(record) else panic("a result set holds only this catalogue's records")
 }
 
+spec fn Catalogue.has_word(self, record: Int, term: Term, at: Int) -> Bool {
+  require 0 <= at < term.words.size
+
+  is_prefix = term.is_truncated and at == term.words.size - 1
+  any field in term.fields {
+    @indexes[Int(field)].has_match(record, term.words[at], is_prefix)
+  }
+}
+
+// What a term means, for one record.
+pub spec fn Catalogue.matches(self, record: Int, term: Term) -> Bool {
+  term.words.size > 0 and every at in 0..term.words.size { @has_word(record, term, at) }
+}
+
 pub fn Catalogue.find(self, term: Term) -> RecordSet {
+  claim every record: Int { result.has(record) == @matches(record, term) }
+
   var found = RecordSet.new()
   for at, word in term.words {
+    invariant every record: Int {
+      found.has(record) == (at > 0 and every done in 0..at { @has_word(record, term, done) })
+    }
+
     is_prefix = term.is_truncated and at == term.words.size - 1
     var with_word = RecordSet.new()
-    for field in term.fields {
+    for count, field in term.fields {
+      invariant every record: Int {
+        with_word.has(record) == any done in term.fields[..count] {
+          @indexes[Int(done)].has_match(record, word, is_prefix)
+        }
+      }
+
       @indexes[Int(field)].add_matches(edit with_word, word, is_prefix)
     }
 

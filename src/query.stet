@@ -12,7 +12,7 @@ pub type ResultSets = Map<List<u8>, RecordSet>
 // What a query means, for one record.
 pub spec fn Query.describes(self, record: Int, collection: Catalogue, saved: ResultSets) -> Bool {
   match self {
-    :term(term) => collection.find(term).has(record)
+    :term(term) => collection.matches(record, term)
     :result_set(name) => saved.get(name) is some(set) and set.has(record)
     :combined(operator, left, right) => {
       in_left = left.describes(record, collection, saved)
