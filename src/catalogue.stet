@@ -31,20 +31,60 @@ pub fn Catalogue.new(take objects: List<Object>) -> Catalogue {
       and every record, object in result.objects { words[record] == words_of(object.field(field)) }
   }
 
+  claim every later in 1..objects.size {
+    order_key(result.objects[later - 1]) <= order_key(result.objects[later])
+  }
+
   // A museum's file may go shelf by shelf, and then its order would show what's kept together. So
   // the order depends only on what's public.
   var sorted = List<(Text, Text, Object)>()
-  for object in take objects {
+  for at, object in take objects {
+    invariant sorted.map(row => row.2) == (old objects)[..at]
+
     sorted.push((text_search.fold(object.title), plain_text(object), object))
   }
 
+  // Saying that the sort keeps the objects makes the proof much quicker.
+  spec unsorted = sorted
   sorted.sort_by(row => (row.0[..], row.1[..]))
+  proof permutation_map(sorted, unsorted, row => row.2)
 
   indexes = Field.all.map(field => WordIndex.new(sorted.size, at => copy sorted[at].2.field(field)))
   Catalogue {
     records: sorted.map(row => copy row.1),
     indexes,
     objects: proof_only(sorted.map(row => row.2)),
+  }
+}
+
+// This is for the claims alone, so that a slip in the sort's own key can't change them too.
+fn order_key(object: Object) -> (Text, Text) {
+  (text_search.fold(object.title), plain_text(object))
+}
+
+// Two files that have the same objects in different orders give the same records in the same order.
+pub proof fn order_of_the_file_is_hidden(a: List<Object>, b: List<Object>) {
+  require is_permutation(a, b)
+  require every object in a { order_key(object) returns _ }
+  claim if Catalogue.new(a) returns first and Catalogue.new(b) returns second {
+    first.records == second.records
+  }
+
+  if Catalogue.new(a) returns first and Catalogue.new(b) returns second {
+    prove is_permutation(first.objects, second.objects)
+    prove every object in first.objects { order_key(object) returns _ }
+    prove every object in second.objects { order_key(object) returns _ }
+    permutation_map(first.objects, second.objects, object => order_key(object))
+    spec first_keys = first.objects.map(object => order_key(object))
+    spec second_keys = second.objects.map(object => order_key(object))
+    prove every at in 1..a.size {
+      first_keys[at - 1] <= first_keys[at] and second_keys[at - 1] <= second_keys[at]
+    }
+
+    permutation_sorted(first_keys, second_keys, (one, other) => one < other)
+    prove every at in 0..a.size {
+      first.records[at] == first_keys[at].1 and second.records[at] == second_keys[at].1
+    }
   }
 }
 
