@@ -19,6 +19,23 @@ test "tags, lengths and integers have their standard forms" {
   expect primitive(universal(4), [0; 256]).starts_with(hex("04 820100"))
 }
 
+// A byte too few would turn a hit count negative, and one too many isn't valid BER.
+test "a number takes another byte just where it has to" {
+  size = each(1..=7)
+  first_too_large = 1 << (8 * size - 1)
+  expect integer(universal(2), first_too_large - 1) == hex("02 0{size} 7f" + "ff".repeat(size - 1))
+  expect integer(universal(2), first_too_large)
+    == hex("02 0{size + 1} 0080" + "00".repeat(size - 1))
+}
+
+test "so does a length or a tag" {
+  expect primitive(universal(4), "x".repeat(255)).starts_with(hex("04 81ff 78"))
+  expect primitive(universal(4), "x".repeat(65_535)).starts_with(hex("04 82ffff 78"))
+  expect primitive(universal(4), "x".repeat(65_536)).starts_with(hex("04 83010000 78"))
+  expect primitive(context(127), []) == hex("9f7f 00")
+  expect primitive(context(128), []) == hex("9f8100 00")
+}
+
 test "what's written reads back" (tag: Tag, number: Size, contents: List<u8>) {
   if tag == universal(0) { return }  // That tag only marks the end of an indefinite length.
   bytes = constructed(tag, integer(context(1), number) + primitive(context(200), contents))
@@ -54,6 +71,17 @@ test "a child can't overrun its parent or come twice" {
   expect parse(hex("30 06 810100 810101"))[0].optional(1) fails Malformed {}
 }
 
+test "an element isn't read as a type that it can't be" {
+  expect parse(hex("04 02 0500"))[0].children() fails Malformed {}
+  expect parse(hex(each("30 00", "30 04 0500 0500")))[0].only_child() fails Malformed {}
+  expect parse(hex(each("14 00", "54 00", "d4 00")))[0].context_number() fails Malformed {}
+}
+
+test "a Boolean or a bit string has to have its standard form" {
+  expect parse(hex(each("01 00", "01 02 ffff", "21 01 ff")))[0].boolean() fails Malformed {}
+  expect parse(hex(each("03 00", "03 02 08ff", "23 02 00ff")))[0].has_bit(0) fails Malformed {}
+}
+
 test "any bytes are parsed or refused" (bytes: List<u8>) {
   for element in (parse(bytes) catch _ { return }) {
     _ = element.octets() catch _ { continue }
@@ -68,6 +96,7 @@ test "a bit string's unused bits are off" {
 test "an object identifier is read in its dotted form" {
   expect parse(hex("06 07 2a8648ce130565"))[0].object_identifier() == "1.2.840.10003.5.101"
   expect parse(hex("06 03 883703"))[0].object_identifier() == "2.999.3"
-  broken = each("06 00", "06 02 2a86", "06 0a ffffffffffffffffff7f")
+  expect parse(hex("06 04 28818000"))[0].object_identifier() == "1.0.16384"
+  broken = each("06 00", "06 02 2a86", "06 02 2a80", "06 0a ffffffffffffffffff7f")
   expect parse(hex(broken))[0].object_identifier() fails Malformed {}
 }

@@ -170,6 +170,20 @@ test "a search and its response have the standard's bytes" with scenarios {
   })
 }
 
+test "a refusal has the standard's bytes, and its request's reference id" with scenarios {
+  with_server(() => {
+    _ = ask("a", init_request())
+    id = element(0x82, "id")
+    no_such_set = "bf8102 0f 0607 2a8648ce130401 02011e 1a0174"
+    search = search_request("s", result_set("t"), SearchOptions { extra: id })
+    expect write_bytes("a", search, 1s).bytes()
+      == hex("b726 82026964 970100 980100 990100 960100 9a0103 {no_such_set}")
+    expect write_bytes("a", present_request("t", 1, 1, id), 1s).bytes()
+      == hex("b920 82026964 980100 990100 9b0105 {no_such_set}")
+    expect ask("a", close_request(id)).at(0x82).contents == "id"
+  })
+}
+
 test "each field can be searched, with AND, OR and AND-NOT" with scenarios {
   with_server(() => {
     _ = ask("a", init_request())
@@ -441,6 +455,11 @@ test "a Search saves its set even if the records can't be sent in the form it as
     refused = search_pots((3, 4, 2), odd_small_set)
     expect refused.hits() == 3 and refused.refusal() == 25
     expect summary(refused) == "; next 1; status 5"
+
+    odd_medium_set = "bf6503 800158"
+    expect search_pots((3, 4, 2), odd_medium_set).records().size == 3
+    expect search_pots((2, 4, 2), odd_medium_set).refusal() == 25
+    expect search_pots((2, 4, 0), odd_medium_set).refusal() is none
     expect ask("a", present_request("s", 1, 3)).records().size == 3
   })
 }

@@ -40,6 +40,48 @@ test "an attribute is honored or refused, and never ignored" {
   expect verdict(type_1(term("a", [(1, 4), (1, 30)]))) == "123 1"
 }
 
+test "each use attribute searches the fields that README.md gives for it" {
+  cases: List<(List<Int>, List<Field>)> = [
+    ([4], [:title]),
+    ([1, 1003], [:maker]),
+    ([30, 31], [:date]),
+    ([1031], [:materials]),
+    ([5000], [:location]),
+    ([1016, 1017, 1035], [:title, :maker, :date, :materials, :location]),
+  ]
+  for use in 0..=5001 {
+    bytes = type_1(term("a", [(1, use)]))
+    if cases.first_where(((uses, _)) => uses.has(use)) is some((_, fields)) {
+      expect read_query(bytes) == :term(Term { fields, words: ["a"], is_truncated: false })
+    } else {
+      expect verdict(bytes) == "114 {use}"
+    }
+  }
+}
+
+test "the other attributes have just the values that README.md lists" {
+  supported = [(2, 3), (3, 3), (4, 1), (4, 2), (4, 4), (4, 6), (5, 1), (5, 100), (6, 1)]
+  for kind in 2..=7 {
+    for value in 0..=110 {
+      is_accepted = verdict(type_1(term("a", [(kind, value)]))) == "accepted"
+      expect is_accepted == supported.has((kind, value))
+    }
+  }
+}
+
+test "a query with a wrong tag is malformed, and isn't taken for another query" {
+  both = term("a") + term("b")
+  structure = each(
+    element(0xa2, both + element(0xbf2e, hex("8000"))),
+    element(0xa1, both + element(0xbf2f, hex("8000"))),
+    element(0xa0, element(0xbf66, element(0xbf2b, []) + element(0x9f2d, "a"))),
+    element(0xa0, element(0xbf66, element(0x9f2d, "a"))),
+    element(0xa0, element(0x9f20, "a")),
+    both,
+  )
+  expect verdict(type_1(structure)) fails Malformed {}
+}
+
 test "each part that's left out has its own diagnostic" {
   word = element(0x9f2d, "a")
   gils = hex("2a8648ce130305")
