@@ -37,6 +37,17 @@ test "a record can't name its own confidential location in another field" {
   expect parse(`{"title":"Vault boss, 3 parts","location":"Vault 3"}`).size == 1
 }
 
+test "every public field is checked, for the location and for control characters" {
+  field = each(Field.maker, :date, :materials)
+  line = `{"title":"Ring","location":"Vault 3","` + field.name + `":"`
+  expect parse(line + `see vault 3"}`) fails BadLine { problem: :names_its_location(_), .. }
+  for control in [`\u0000`, `\u001f`, `\u007f`, `\u009f`] {
+    expect parse(line + control + `"}`) fails BadLine { problem: :control_character(_), .. }
+  }
+
+  expect parse(line + `~ \u00a0"}`)[0].field(field) == "~ \u{a0}"
+}
+
 test "a location can't be both public and confidential" {
   public = `{"title":"Jug","location":"vault  3","location_is_public":true}`
   confidential = `{"title":"Ring","location":"Vault 3"}`

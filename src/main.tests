@@ -156,6 +156,23 @@ test "a bad catalogue stops the server from starting, and the log shows no locat
   })
 }
 
+test "no other fault in the catalogue puts a location in the log" with scenarios {
+  (line, reason) = each(
+    (`{"title":"Ring","location":"Vault 3"`, "it isn't a JSON object"),
+    (`{"title":"Ring","Vault 3":"location"}`, "it isn't a JSON object"),
+    (`{"title":" ","location":"Vault 3"}`, "its title is blank"),
+    (`{"title":"Vault 3\n","location":"Vault 3"}`, "its title has a line break"),
+    (`{"title":"Jug","location":"Vault 3","location_is_public":true}`, "its location is public"),
+  )
+  contents = `{"title":"Coin","location":"Vault 3"}` + "\n{line}"
+  scenarios.run(main, autostart: false, files: [("bad.jsonl", contents.bytes)], () => {
+    ended = run_command("--listen 127.0.0.1:8090 --catalogue bad.jsonl")
+    expect ended.exit_code == 1
+    expect ended.stderr.contains("line 2 of the catalogue: {reason}")
+    expect not (ended.stdout + ended.stderr).lower_ascii().contains("vault")
+  })
+}
+
 fn hits(connection: Str, structure: [u8], name: Str = "default") -> Int? {
   ask(connection, search_request(name, structure)).hits()
 }
