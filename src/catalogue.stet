@@ -44,10 +44,7 @@ pub fn Catalogue.new(take objects: List<Object>) -> Catalogue {
     sorted.push((text_search.fold(object.title), plain_text(object), object))
   }
 
-  // Saying that the sort keeps the objects makes the proof much quicker.
-  spec unsorted = sorted
   sorted.sort_by(row => (row.0[..], row.1[..]))
-  proof permutation_map(sorted, unsorted, row => row.2)
 
   indexes = Field.all.map(field => WordIndex.new(sorted.size, at => copy sorted[at].2.field(field)))
   Catalogue {
@@ -82,9 +79,6 @@ pub proof fn order_of_the_file_is_hidden(a: List<Object>, b: List<Object>) {
     }
 
     permutation_sorted(first_keys, second_keys, (one, other) => one < other)
-    prove every at in 0..a.size {
-      first.records[at] == first_keys[at].1 and second.records[at] == second_keys[at].1
-    }
   }
 }
 

@@ -39,12 +39,6 @@ spec fn Posting.lists(self, record: Int, word: [u8], is_prefix: Bool) -> Bool {
   word_matches(@word, word, is_prefix) and any listed in @records { listed == record }
 }
 
-// The words that match come first among those that aren't before `word`.
-proof fn matches_are_together(word: [u8], middle: [u8], last: [u8]) {
-  claim if last.starts_with(word) { word <= last }
-  claim if word <= middle and middle <= last and last.starts_with(word) { middle.starts_with(word) }
-}
-
 // `text_of` gives the field's text in each record, from 0 up to `record_count`.
 pub fn WordIndex.new(record_count: Size, text_of: fn(Size) -> Text) -> WordIndex {
   claim result.words.size == record_count
@@ -99,10 +93,10 @@ pub fn WordIndex.add_matches(self, edit found: RecordSet, word: Str, is_prefix: 
   }
 
   first = @postings.partition_point(each => each.word < word)
-  prove every at in 0..@postings.size { (at < first) == (@postings[at].word < word) }
-  prove every at in 0..first { not word_matches(@postings[at].word, word, is_prefix) } by {
-    matches_are_together(word, word, @postings[at].word)
-  }
+
+  // Every match is at `first` or after it. They're together, so the loop can stop at the first
+  // miss.
+  prove every at in 0..first { not word_matches(@postings[at].word, word, is_prefix) }
 
   for at in first..@postings.size {
     invariant every record: Int {
@@ -113,15 +107,7 @@ pub fn WordIndex.add_matches(self, edit found: RecordSet, word: Str, is_prefix: 
 
     posting = @postings[at]
     is_match = if is_prefix { posting.word.starts_with(word) } else { posting.word == word }
-    if not is_match {
-      prove every later in at..@postings.size {
-        not word_matches(@postings[later].word, word, is_prefix)
-      } by {
-        matches_are_together(word, posting.word, @postings[later].word)
-      }
-
-      break
-    }
+    if not is_match { break }
 
     spec before = found
     for count, record in posting.records {

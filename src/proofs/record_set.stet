@@ -4,10 +4,6 @@ part of record_set
 proof fn one_more(set: RecordSet, end: Int) {
   require end >= 0
   claim set.members_below(end + 1) == set.members_below(end) + if set.has(end) { [end] } else { [] }
-
-  prove range_list(0, end + 1) == range_list(0, end) + [end]
-
-  filter_join(range_list(0, end), [end], record => set.has(record))
 }
 
 proof fn lower_come_first(set: RecordSet, end: Int) {
@@ -16,8 +12,6 @@ proof fn lower_come_first(set: RecordSet, end: Int) {
 
   prove range_list(0, 64 * set.words.size)
     == range_list(0, end) + range_list(end, 64 * set.words.size)
-
-  filter_join(range_list(0, end), range_list(end, 64 * set.words.size), record => set.has(record))
 }
 
 proof fn bits_count(set: RecordSet, at: Int, bits: Int) {
@@ -29,8 +23,6 @@ proof fn bits_count(set: RecordSet, at: Int, bits: Int) {
   if bits > 0 {
     bits_count(set, at, bits - 1)
     one_more(set, 64 * at + bits - 1)
-    prove set.has(64 * at + bits - 1) == has_bit(set.words[at], bits - 1)
-    prove range_list(0, bits) == range_list(0, bits - 1) + [bits - 1]
   }
 }
 
