@@ -37,6 +37,13 @@ pub fn handle_connection(edit connection: listener.Connection, collection: Catal
     listener.Connection.fill_buffer,
   ]
 
+  // No message is over the largest size that was agreed, or until then, the least that could be.
+  claim before listener.Connection.send(_, bytes) {
+    bytes.size <= 256
+      or (last agreement.negotiate(_) returned some(agreed)
+        and bytes.size <= agreed.sizes.exceptional)
+  }
+
   converse(edit connection, collection) catch Ending(ending) {
     connection.send(response.close(none, ending))
   }
@@ -106,6 +113,8 @@ fn read_request(edit connection: listener.Connection) -> Request {
 
 // The listener calls this whenever a connection ends, unless handle_connection returned normally.
 pub fn send_goodbye(socket: net.Conn, reason: listener.EndReason) {
+  claim before Net.write(_, bytes) { bytes.size <= 256 }
+
   ending: Ending = match reason {
     :full => :full
     :draining => :shutdown
