@@ -12,6 +12,9 @@
 - **What if a public field mentions a confidential location?** The file is refused if a record names
   its own, or if another record publishes the same location. Other records' titles aren't checked,
   since a location such as "Store" would then rule out ordinary ones.
+- **Who counts as one client, when the server is nearly full?** Here it's an address, even on a
+  private network, so that one machine can't take every session. Researchers who all come through
+  one proxy can then use only three quarters of the sessions.
 
 ## Rules that must always hold
 1. Nobody can learn a confidential location: not from a record, a hit count or the order of results.
@@ -27,6 +30,8 @@
   that was refused or the replace indicator was off. A query may use the set that it replaces.
 - A Present that runs past the end of a set gets the records up to the end. One that starts outside
   the set, or has a negative count, gets diagnostic 13.
+- Diagnostics 16 and 17 go by a Present with the same reference id. So with a shorter id, a record
+  that got 17 by a few bytes may still fit.
 - A preferred size that's over the exceptional size is lowered to it.
 - A rejected Init gives the least sizes that are accepted, and the connection is then closed.
 - A version 3 client that didn't propose named result sets may only use the name `default`. A

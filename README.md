@@ -63,14 +63,19 @@ A term matches a record that has all of its words in the chosen field, in any or
 | Half of those sessions for one address, once three quarters of them are taken | Close, for lack of resources |
 
 ## What's proved, and what's only tested
-Proved:
-- The objects that are taken from the file's entries are the same wherever the confidential ones are kept, and no other code reads a file. Parsing the entries, the checks above and the order of results are only tested.
-- The agreed sizes are never larger than the client proposed. No response to a Search or a Present is over the preferred size, except that a Present of one record may reach the exceptional size.
-- Of the records chosen for a response, it takes the first ones in order, stops only when the next wouldn't fit, always takes at least one, and says to resume at the next. A record is replaced by a diagnostic only if it wouldn't fit by itself. Choosing those records from the result set, and which diagnostic is given, are only tested.
-- A search that succeeds saves exactly what AND, OR and AND-NOT make of its terms' matches and the saved sets. Finding a term's matches, and counting the hits, are only tested.
-- A session starts with no result sets and never has more than 256. A request changes only the set that a Search names, and overwrites it only if the client allowed that.
+These follow the rules in NOTES.md. The proofs trust Stet's libraries, and say nothing of timing.
 
-Only tested: reading requests, the bytes of responses apart from their sizes, timeouts, shutdown, and that sessions don't see each other's sets. Generated sessions are compared with a plain model, and with the same catalogue after its confidential objects have moved. test/run.py runs the built server with 500,000 records and 100 clients. It hasn't been tried with anyone else's Z39.50 client.
+1. **Confidential locations.** Proved: if the file is accepted, each record in it gives exactly one object, which has its location only if that's marked public. So moving the confidential objects changes nothing that the rest of the program is given, and no other code reads a file. The order of the file's lines doesn't show in the order of the records. Only tested: which files are accepted, which does depend on their locations, that a location is confidential by default, and that the log shows none.
+2. **Sizes.** Proved: the agreed sizes are never larger than the client proposed, and they're the ones that the Init response is made from. No message is over the exceptional size, and only the answer to a Present of one record may be over the preferred size.
+3. **Batches.** Proved: a range that starts inside the named set gets that set's records from the position asked for, in order, unless its count is negative or its format isn't supported. The response stops early only when the next wouldn't fit, never before the first, and says to resume at the next. Only tested: how many records a Search asks for by its set bounds.
+4. **Large records.** Proved: a record is replaced by a diagnostic only if it wouldn't fit in that response by itself. It's 16 if a Present of just that record, with the same reference id, would send it, and otherwise 17.
+5. **Searches.** Proved: a term finds exactly the objects that have its words in its fields, a search saves exactly what AND, OR and AND-NOT make of those and the saved sets, and the hit count is the size of that set. A search fails only if its database, its set's name or its query is refused, a set that it uses is missing, there's no room for another set, or it's interrupted. Only tested: splitting text into words, reading a query and its attributes, and laying out a record's text.
+6. **Result sets.** Proved: a session starts with none and never has more than 256. A request changes only the set that a Search names, and overwrites it only if the client allowed that. The compiler checks that answering a request uses no shared state. That each connection has a session of its own is only tested.
+7. **Other clients.** Proved: no index, range or conversion in src/ can panic. Still checked at run time: four assumptions that are written as `panic`, two counters, the depth of recursion, and each session's limits on memory and processor time. Any of those ends just that connection, or stops the server from starting. Only tested: serving one client while others send garbage, stall, stop reading, run heavy queries or take all the sessions they can.
+
+The proofs begin at a request that has been decoded, and end at the values that a response is written from and its size in bytes. Reading requests and the bytes of responses are only tested, against a client with its own BER code. So are main's passing the loaded catalogue to each connection, the limits on a request, timeouts and shutdown.
+
+Generated sessions are compared with a plain model, and with the same catalogue after its confidential objects have moved, including objects that look alike. test/run.py runs the built server with 500,000 records and 100 clients, and test/crowding.py fills it from one address. It hasn't been tried with anyone else's Z39.50 client.
 
 ## The source
 | In src/ | Job |
@@ -78,7 +83,7 @@ Only tested: reading requests, the bytes of responses apart from their sizes, ti
 | main, talk | Options, and each connection's loop |
 | inventory, object | The file, and what of it is public |
 | catalogue, word_index, words | The records, and finding a term |
-| record_set | A set of records, its size and its pages. Its lemmas are in proofs/ |
+| record_set | A set of records, its size and its pages. Its lemmas are in src/proofs/ |
 | ber, request, rpn, response, diagnostic | The wire format |
 | agreement, session, query | Init, result sets and Boolean queries |
 | retrieval, batch | Choosing the records that fit in a response |
