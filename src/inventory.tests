@@ -37,6 +37,17 @@ test "a record can't name its own confidential location in another field" {
   expect parse(`{"title":"Vault boss, 3 parts","location":"Vault 3"}`).size == 1
 }
 
+test "nor can it in a language that puts no spaces around the location" {
+  (title, location) = each(
+    ("茶碗（第三収蔵庫に保管）", "第三収蔵庫"),
+    ("青花碗存于三号库房", "三号库房"),
+    ("백자 수장고3에 보관", "수장고3"),
+    ("קערה במחסן 3", "מחסן 3"),
+  )
+  line = `{"title":"` + title + `","location":"` + location + `"}`
+  expect parse(line) fails BadLine { problem: :names_its_location(:title), .. }
+}
+
 test "every public field is checked, for the location and for control characters" {
   field = each(Field.maker, :date, :materials)
   line = `{"title":"Ring","location":"Vault 3","` + field.name + `":"`
