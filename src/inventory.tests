@@ -1,3 +1,5 @@
+import unicode
+
 test "a location is confidential unless it's marked public" {
   objects = parse(
     [
@@ -68,4 +70,48 @@ test "a location can't be both public and confidential" {
   }
 
   expect parse("{confidential}\n{public}") fails BadLine { line_number: 2, .. }
+}
+
+// Text in these scripts may run straight into a location, with no space or punctuation.
+table Script | sample: Str {
+  han        | "三号库房存于"
+  kana       | "くらのガラス"
+  hangul     | "수장고에보관"
+  thai       | "อยู่ในห้องเก็บ"
+  khmer      | "នៅក្នុងឃ្លាំង"
+  tibetan    | "མཛོདཁངནང"
+  devanagari | "भंडारमें"
+  arabic     | "بالمخزن"
+  hebrew     | "במחסן"
+}
+
+// Some of a script's letters, each with its marks.
+data Phrase { script: Script, first: u8, others: List<u8> }
+
+fn Phrase.spell(self) -> Text {
+  letters = unicode.graphemes(@script.sample).list()
+  ([@first] + @others).map(at => letters[Int(at) % letters.size]).join("")
+}
+
+type Place = named(Phrase) | numbered(Phrase, u8) | vault(u8)
+
+fn Place.spell(self) -> Text {
+  match self {
+    :named(name) => name.spell()
+    :numbered(name, number) => "{name.spell()}{number}"
+    :vault(number) => "Vault {number}"
+  }
+}
+
+test "whatever the script, a file is refused if a record would show its confidential location" (
+  place: Place,
+  before: Phrase?,
+  after: Phrase?,
+) {
+  field = each(Field.title, :maker, :date, :materials)
+  location = place.spell()
+  text = (before?.spell() else "") + location + (after?.spell() else "")
+  title: Str = if field is :title { "" } else { `"title":"Ring",` }
+  line = `{` + title + `"` + field.name + `":"` + text + `","location":"` + location + `"}`
+  expect parse(line) fails BadLine { problem: :names_its_location(_), .. }
 }
