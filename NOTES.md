@@ -40,5 +40,8 @@
   error. Version 2 has no Close, but its clients are sent one too before they're disconnected.
 - A Search whose records are asked for in an unsupported form still succeeds and saves its set.
 - A date is text, so `1720` finds "c. 1720", but no search compares dates or looks inside a range.
+- When the file is checked for a confidential location, case, accents and punctuation are ignored.
+  In a script that has case, the location has to be whole words, so "Store" isn't in "Restored". In
+  any other, such as Chinese or Arabic, it counts even in the middle of a word.
 - A term with no letters or digits gets diagnostic 125.
 - Authentication and other optional fields that the server doesn't use are ignored.

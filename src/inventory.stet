@@ -3,7 +3,7 @@
 import io
 import json { Json }
 import ./object { Field, Object }
-import ./words { words_of }
+import ./words { pieces_of }
 
 // One line of the file.
 type Entry {
@@ -142,16 +142,16 @@ pub proof fn moving_confidential_objects_changes_nothing(a: [u8], b: [u8]) {
   claim if parse(a) returns first and parse(b) returns second { first == second }
 }
 
-// The location's words, or none if it's public or isn't recorded.
-fn Entry.secret_words(self) -> List<Text>? {
-  words = words_of(@location)
-  if @location_is_public or words.is_empty() { none } else { words }
+// The location's pieces, or none if it's public or isn't recorded.
+fn Entry.secret_pieces(self) -> List<Text>? {
+  pieces = pieces_of(@location)
+  if @location_is_public or pieces.is_empty() { none } else { pieces }
 }
 
 fn Entry.problem(self) -> Problem? {
   if @title.is_blank() { return :blank_title }
   object = @public_part()
-  secret = @secret_words()
+  secret = @secret_pieces()
   for field in Field.all {
     text = object.field(field)
 
@@ -160,7 +160,7 @@ fn Entry.problem(self) -> Problem? {
       return :control_character(field)
     }
 
-    if secret is some(words) and has_run(words_of(text), words) {
+    if secret is some(pieces) and has_run(pieces_of(text), pieces) {
       return :names_its_location(field)
     }
   }
@@ -168,9 +168,9 @@ fn Entry.problem(self) -> Problem? {
   none
 }
 
-fn has_run(words: [Text], run: [Text]) -> Bool {
-  for start in 0..words.size - run.size + 1 {
-    if words[start..start + run.size] == run { return true }
+fn has_run(pieces: [Text], run: [Text]) -> Bool {
+  for start in 0..pieces.size - run.size + 1 {
+    if pieces[start..start + run.size] == run { return true }
   }
 
   false
@@ -181,9 +181,9 @@ fn find_exposed_location(entries: [Entry]) -> (Size, Size)? {
   claim if result is some((one, other)) { one < entries.size and other < entries.size }
 
   var confidential = Map<List<Text>, Size>()
-  for at, entry in reverse entries { confidential[entry.secret_words() else continue] = at }
+  for at, entry in reverse entries { confidential[entry.secret_pieces() else continue] = at }
   for at, entry in entries {
-    if entry.location_is_public and confidential.get(words_of(entry.location)) is some(other) {
+    if entry.location_is_public and confidential.get(pieces_of(entry.location)) is some(other) {
       return (at, other)
     }
   }

@@ -50,6 +50,13 @@ test "nor can it in a language that puts no spaces around the location" {
   expect parse(line) fails BadLine { problem: :names_its_location(:title), .. }
 }
 
+test "a location that's only part of a longer word or number isn't given away" {
+  expect parse(`{"title":"Restored bowl","location":"Store"}`).size == 1
+  expect parse(`{"title":"Ring","date":"1830","location":"3"}`).size == 1
+  expect parse(`{"title":"茶碗","date":"昭和30年","location":"3"}`).size == 1
+  expect parse(`{"title":"三彩碗","location":"三号库房"}`).size == 1
+}
+
 test "every public field is checked, for the location and for control characters" {
   field = each(Field.maker, :date, :materials)
   line = `{"title":"Ring","location":"Vault 3","` + field.name + `":"`
@@ -70,6 +77,12 @@ test "a location can't be both public and confidential" {
   }
 
   expect parse("{confidential}\n{public}") fails BadLine { line_number: 2, .. }
+}
+
+test "spaces between Chinese characters don't make it another location" {
+  public = `{"title":"Jug","location":"3 号库房","location_is_public":true}`
+  confidential = `{"title":"Ring","location":"3号库房"}`
+  expect parse("{public}\n{confidential}") fails BadLine { problem: :confidential_on_line(2), .. }
 }
 
 // Text in these scripts may run straight into a location, with no space or punctuation.

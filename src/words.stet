@@ -11,6 +11,29 @@ pub fn words_of(text: Str) -> List<Text> {
     .map(word => copy word)
 }
 
+// Splits text more finely, so that a phrase is found wherever a reader would see it. Chinese and
+// Thai have no spaces, and Korean and Hebrew join "in" to its noun. So only digits and letters that
+// have case stay together, and any other character of a word is a piece by itself.
+pub fn pieces_of(text: Str) -> List<Text> {
+  var pieces = List<Text>()
+  for word in words_of(text) {
+    var run = ""
+    for c in word.chars {
+      if unicode.is_digit(c) or unicode.is_lower(c) or unicode.is_upper(c) {
+        run.push_char(c)
+      } else {
+        pieces.push(replace(edit run, ""))
+        pieces.push("{c}")
+      }
+    }
+
+    pieces.push(run)
+  }
+
+  pieces.retain(piece => not piece.is_empty())
+  pieces
+}
+
 // Many scripts write their vowels as marks, so those are part of a word too.
 fn is_word_char(c: Char) -> Bool {
   unicode.is_letter(c)
@@ -23,3 +46,4 @@ expect words_of("Dürer Du\u{308}rer Sèvres") == ["durer", "durer", "sevres"]
 expect words_of("ΑΜΦΟΡΕΎΣ") == words_of("αμφορεύς")
 expect words_of("मूर्ति 北斎").size == 2
 expect words_of(" -- ").is_empty()
+expect pieces_of("第12収蔵庫, Shelf 3b") == ["第", "12", "収", "蔵", "庫", "shelf", "3b"]
