@@ -218,6 +218,17 @@ test "each field can be searched, with AND, OR and AND-NOT" with scenarios {
   })
 }
 
+fn titled(titles: [Str]) -> Text { titles.map(title => `{"title":"` + title + `"}`).join("\n") }
+
+test "a fraction or a Roman numeral counts in a search" with scenarios {
+  with_catalogue(titled(["½ crown", "¼ crown", "Crown", "Henry Ⅶ", "Henry Ⅷ"]), () => {
+    _ = ask("a", init_request())
+    expect hits("a", term("½ crown")) == 1
+    expect hits("a", combine(2, term("crown"), term("¼ crown"))) == 2
+    expect hits("a", term("Henry Ⅷ")) == 1
+  })
+}
+
 test "a confidential location changes no hit count" with scenarios {
   with_server(() => {
     _ = ask("a", init_request())
