@@ -43,5 +43,7 @@
 - When the file is checked for a confidential location, case, accents and punctuation are ignored.
   In a script that has case, the location has to be whole words, so "Store" isn't in "Restored". In
   any other, such as Chinese or Arabic, it counts even in the middle of a word.
-- A term with no letters or digits gets diagnostic 125.
+- `Ⅷ` is the same word as `VIII`. A numeral such as `½` or `²` is a word by itself, so `1/2` doesn't
+  find `½`.
+- A term with no letters or numerals gets diagnostic 125.
 - Authentication and other optional fields that the server doesn't use are ignored.

@@ -39,7 +39,7 @@ Versions 2 and 3, in BER with definite or indefinite lengths.
 
 Any other service, such as Scan, Sort or Delete, is a protocol error, which ends the session. A query or a record format that isn't supported gets a Bib-1 diagnostic, and the session goes on.
 
-A term matches a record that has all of its words in the chosen field, in any order, whatever their case and accents. A word is a run of letters and digits.
+A term matches a record that has all of its words in the chosen field, in any order, whatever their case and accents. A word is a run of letters and numerals.
 
 | Bib-1 attribute | Values |
 |-|-|

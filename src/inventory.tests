@@ -85,6 +85,16 @@ test "spaces between Chinese characters don't make it another location" {
   expect parse("{public}\n{confidential}") fails BadLine { problem: :confidential_on_line(2), .. }
 }
 
+test "a numeral of any kind is part of a location" {
+  expect parse(`{"title":"Ring ③","location":"③"}`) fails BadLine {
+    problem: :names_its_location(:title),
+    ..,
+  }
+
+  public = `{"title":"Jug","location":"Room Ⅳ","location_is_public":true}`
+  expect parse(public + "\n" + `{"title":"Ring","location":"Room Ⅲ"}`).size == 2
+}
+
 // Text in these scripts may run straight into a location, with no space or punctuation.
 table Script | sample: Str {
   han        | "三号库房存于"

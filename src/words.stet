@@ -2,13 +2,27 @@
 import text_search
 import unicode
 
-// Returns the runs of letters and digits, in lower case and without accents.
+// Returns the runs of letters and numerals, in lower case and without accents.
 pub fn words_of(text: Str) -> List<Text> {
-  folded = text_search.fold(text)
+  folded = text_search.fold(spell_numerals(text))
   unicode
     .split_where(folded, c => not is_word_char(c))
     .filter(word => not word.is_empty())
     .map(word => copy word)
+}
+
+// Ⅷ becomes VIII. A numeral such as ½ or ² is set apart, so that "Bowl²" still has the word "bowl".
+fn spell_numerals(text: Str) -> Text {
+  var spelled = ""
+  for c in text.chars {
+    match unicode.category(c) {
+      :letter_number => spelled.add(unicode.nfkc("{c}"))
+      :other_number => spelled.add(" {c} ")
+      else => spelled.push_char(c)
+    }
+  }
+
+  spelled
 }
 
 // Splits text more finely, so that a phrase is found wherever a reader would see it. Chinese and
@@ -37,7 +51,7 @@ pub fn pieces_of(text: Str) -> List<Text> {
 // Many scripts write their vowels as marks, so those are part of a word too.
 fn is_word_char(c: Char) -> Bool {
   unicode.is_letter(c)
-    or unicode.is_digit(c)
+    or unicode.category(c) is :decimal_number | :letter_number | :other_number
     or unicode.category(c) is :nonspacing_mark | :spacing_mark
 }
 
@@ -45,5 +59,7 @@ expect words_of("Blue-and-white BOWL, c.1720") == ["blue", "and", "white", "bowl
 expect words_of("Dürer Du\u{308}rer Sèvres") == ["durer", "durer", "sevres"]
 expect words_of("ΑΜΦΟΡΕΎΣ") == words_of("αμφορεύς")
 expect words_of("मूर्ति 北斎").size == 2
+expect words_of("Henry Ⅷ, 2½d") == ["henry", "viii", "2", "½", "d"]
+expect words_of("一九〇五") == ["一九〇五"]
 expect words_of(" -- ").is_empty()
 expect pieces_of("第12収蔵庫, Shelf 3b") == ["第", "12", "収", "蔵", "庫", "shelf", "3b"]
