@@ -229,6 +229,20 @@ test "a fraction or a Roman numeral counts in a search" with scenarios {
   })
 }
 
+test "a word is found whatever its case and accents, and however it's encoded" with scenarios {
+  (title, typed) = each(
+    ("カ\u{3099}ラス", "ガラス"),
+    ("청자", "\u{110e}\u{1165}\u{11bc}\u{110c}\u{1161}"),
+    ("葛\u{e0100}飾", "葛飾"),
+    ("T\u{fe20}S\u{fe21}arskoe Selo", "tsarskoe"),
+    ("ⲀⲠⲀ ⲘⲎⲚⲀ", "ⲁⲡⲁ"),
+  )
+  with_catalogue(titled([title]), () => {
+    _ = ask("a", init_request())
+    expect hits("a", term(typed)) == 1
+  })
+}
+
 test "a confidential location changes no hit count" with scenarios {
   with_server(() => {
     _ = ask("a", init_request())
