@@ -59,3 +59,9 @@ test "records are plain text, in order of title whatever its case and accents" {
     "Title: Jug\nMaker: Ann\nDate: 1900\nMaterials: tin\nLocation: Hall\n",
   ]
 }
+
+test "a title has the same place in the order, however it's written" {
+  titles: List<Text> = ["ⲁ", "Ⲃ", "ⲅ", "カン", "カ\u{3099}ラス", "キ"]
+  objects = titles.map(title => Object { title, maker: "", date: "", materials: "", location: "" })
+  expect Catalogue.new(objects).records == titles.map(title => "Title: {title}\n")
+}

@@ -18,3 +18,36 @@ test "no numeral is dropped, so a term that has one asks for more than a term wi
     expect words.size == 2 and words[0] == "crown"
   }
 }
+
+test "every letter gives the same word in either case, and composed or not" {
+  letters = chars_where(c => unicode.is_letter(c))
+  expect letters.size > 100_000
+  for letter in letters {
+    word = "{letter}"
+    for other in [
+      "{unicode.upper_char(letter)}",
+      "{unicode.lower_char(letter)}",
+      unicode.nfd(word),
+    ] {
+      if other != word { expect (letter, words_of(other)) == (letter, words_of(word)) }
+    }
+  }
+}
+
+// These are Unicode's blocks of combining diacritical marks, half marks and variation selectors.
+test "no accent or variation selector changes a word" {
+  (first, last) = each(
+    (0x300, 0x36f),
+    (0x1ab0, 0x1abd),
+    (0x1dc0, 0x1dff),
+    (0x20d0, 0x20dc),
+    (0xfe20, 0xfe2f),
+    (0x180b, 0x180d),
+    (0xfe00, 0xfe0f),
+    (0xe0100, 0xe01ef),
+  )
+  for code in first..=last {
+    mark = Char.of(u32(code)) else panic("that's a character")
+    expect (code, words_of("Tsa{mark}r 葛{mark}飾")) == (code, ["tsar", "葛飾"])
+  }
+}
