@@ -43,6 +43,8 @@
 - When the file is checked for a confidential location, case, accents and punctuation are ignored.
   In a script that has case, the location has to be whole words, so "Store" isn't in "Restored". In
   any other, such as Chinese or Arabic, it counts even in the middle of a word.
+- A mark that's part of the spelling isn't an accent, so `й` doesn't find `и`, nor `ガ` `カ`, and the
+  vowel signs of Hindi or Thai have to match.
 - `Ⅷ` is the same word as `VIII`. A numeral such as `½` or `²` is a word by itself, so `1/2` doesn't
   find `½`.
 - A term with no letters or numerals gets diagnostic 125.

@@ -1,9 +1,8 @@
 // The records that clients search and fetch. They never change while the server runs.
-import text_search
 import ./object { Field, Object }
 import ./record_set { RecordSet }
 import ./word_index { WordIndex }
-import ./words { words_of }
+import ./words { fold, words_of }
 
 // This is the name that most clients use unless they're told another.
 pub const database_name = "Default"
@@ -41,7 +40,7 @@ pub fn Catalogue.new(take objects: List<Object>) -> Catalogue {
   for at, object in take objects {
     invariant sorted.map(row => row.2) == (old objects)[..at]
 
-    sorted.push((text_search.fold(object.title), plain_text(object), object))
+    sorted.push((fold(object.title), plain_text(object), object))
   }
 
   sorted.sort_by(row => (row.0[..], row.1[..]))
@@ -55,9 +54,7 @@ pub fn Catalogue.new(take objects: List<Object>) -> Catalogue {
 }
 
 // This is for the claims alone, so that a slip in the sort's own key can't change them too.
-fn order_key(object: Object) -> (Text, Text) {
-  (text_search.fold(object.title), plain_text(object))
-}
+fn order_key(object: Object) -> (Text, Text) { (fold(object.title), plain_text(object)) }
 
 // Two files that have the same objects in different orders give the same records in the same order.
 pub proof fn order_of_the_file_is_hidden(a: List<Object>, b: List<Object>) {

@@ -4,11 +4,29 @@ import unicode
 
 // Returns the runs of letters and numerals, in lower case and without accents.
 pub fn words_of(text: Str) -> List<Text> {
-  folded = text_search.fold(spell_numerals(text))
+  folded = fold(spell_numerals(text))
   unicode
     .split_where(folded, c => not is_word_char(c))
     .filter(word => not word.is_empty())
     .map(word => copy word)
+}
+
+// Gives the same text whatever its case and accents, and whether or not its letters are composed.
+// text_search does that only for the common alphabets, so this does the rest first.
+pub fn fold(text: Str) -> Text {
+  composed = unicode.nfc(text)
+  var plain = ""
+  for c in composed.chars {
+    if not is_accent(c) { plain.push_char(unicode.fold_char(c)) }
+  }
+
+  text_search.fold(plain)
+}
+
+// The marks that all scripts share, Cyrillic's own, and the invisible ones that choose a glyph.
+fn is_accent(c: Char) -> Bool {
+  unicode.category(c) is :nonspacing_mark
+    and (unicode.script(c) is :inherited | :cyrillic or unicode.is_default_ignorable(c))
 }
 
 // Ⅷ becomes VIII. A numeral such as ½ or ² is set apart, so that "Bowl²" still has the word "bowl".
@@ -61,5 +79,8 @@ expect words_of("ΑΜΦΟΡΕΎΣ") == words_of("αμφορεύς")
 expect words_of("मूर्ति 北斎").size == 2
 expect words_of("Henry Ⅷ, 2½d") == ["henry", "viii", "2", "½", "d"]
 expect words_of("一九〇五") == ["一九〇五"]
+
+// These marks are part of the spelling.
+expect words_of("ガラス мой कुल") == ["ガラス", "мой", "कुल"]
 expect words_of(" -- ").is_empty()
 expect pieces_of("第12収蔵庫, Shelf 3b") == ["第", "12", "収", "蔵", "庫", "shelf", "3b"]
