@@ -30,5 +30,17 @@ try:
     assert server.stdout.readline().startswith(b"listening on")
     assert run_client('"silver bowl"').stdout.startswith("set 1: 1 found")
     check_refused("silver bowl")
+
+    # No query in prefix form is the start of another, so each of these is incomplete or too long.
+    for query in ["bowl", "@attr 1=4 @attr 5=1 bo", "@or gold @not @attr 1=4 bowl silver"]:
+        assert run_client(query).returncode == 0
+        words = query.split()
+        for size in range(len(words)):
+            check_refused(" ".join(words[:size]))
+        for extra in ["ink", "@and ink paper", "@attr 1=4", "@set 1"]:
+            check_refused(f"{query} {extra}")
+
+    for query in ['"silver bowl', "@attr 1=title bowl", "@attr 4 bowl"]:
+        check_refused(query)
 finally:
     server.kill()
