@@ -1,8 +1,9 @@
 #!/usr/bin/env python3
 """A small Z39.50 client, to try the server with. Usage: client.py HOST:PORT QUERY...
 
-A query is in prefix form, such as '@and @attr 1=4 bowl @not silver @set 1'. The queries run in one
-session, and their result sets are named 1, 2 and so on.
+A query is in prefix form, such as '@and @attr 1=4 bowl @not silver @set 1'. A term of several words
+goes in quotes, as in '"sugar bowl"'. The queries run in one session, and their result sets are
+named 1, 2 and so on.
 """
 import io
 import shlex
@@ -70,6 +71,17 @@ class Refused(Exception):
     pass
 
 
+def encode_query(query):
+    try:
+        words = iter(shlex.split(query))
+        encoded = structure(words)
+        if next(words, None) is None:
+            return encoded
+    except (StopIteration, ValueError):
+        pass
+    raise Refused(f"can't read the query {query!r}: operators come first, and a term of several words needs quotes")
+
+
 def describe(diagnostic):
     return f"diagnostic {int_at(diagnostic, 0x02)} {at(diagnostic, 0x1A).decode()}".strip()
 
@@ -105,7 +117,7 @@ class Session:
         """Returns the hit count."""
         bounds = number(0x8D, 0) + number(0x8E, 1) + number(0x8F, 0)
         target = element(0x90, b"\xff") + element(0x91, name.encode()) + element(0xB2, element(0x9F69, b"Default"))
-        rpn = element(0xA1, element(0x06, BIB1), structure(iter(shlex.split(query))))
+        rpn = element(0xA1, element(0x06, BIB1), encode_query(query))
         return int_at(self.ask(element(0xB6, bounds, target, element(0xB5, rpn))), 0x97)
 
     def present(self, name, start, count):
