@@ -41,12 +41,19 @@ pub fn Session.respond(edit self, collection: Catalogue, next: Request) -> List<
     is_named or identical(@result_sets.get(name), (old @result_sets).get(name))
   }
 
+  // Even that one stays as it was, unless the client allowed it to be replaced.
+  claim if next.operation is :search(search) { @keeps_protected_set(search, old @result_sets) }
+
+  // A Search is run on the sets as they were when it arrived.
+  claim before Session.answer_search(session, _, _, _) { identical(session, old self) }
+
   // A Search or a Present that was agreed in Init always gets its answer, and nothing else does.
   claim match next.operation {
     :search(search) if @agreement.services.search => {
       succeeds
-        and any Session.answer_search(_, searched, id, asked) returned reply {
-          identical(searched, collection)
+        and any Session.answer_search(session, searched, id, asked) returned reply {
+          identical(session, self)
+            and identical(searched, collection)
             and id == next.reference_id
             and identical(asked, search)
             and reply == result
@@ -143,6 +150,12 @@ spec fn Session.may_save_as(self, name: List<u8>, may_replace: Bool) -> Bool {
   name.size <= 128
     and (name == "default" or @agreement.services.named_result_sets or @agreement.version is :v2)
     and if @result_sets.has(name) { may_replace } else { @result_sets.size < 256 }
+}
+
+spec fn Session.keeps_protected_set(self, search: Search, before: ResultSets) -> Bool {
+  search.may_replace
+    or not before.has(search.result_set)
+    or identical(@result_sets.get(search.result_set), before.get(search.result_set))
 }
 
 spec fn Session.can_answer(self, search: Search) -> Bool {
