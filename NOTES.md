@@ -10,8 +10,18 @@
 - **May a client learn that an object has a confidential location?** Here it may not, since that
   would mark out what's worth stealing. Such an object looks like one with no location.
 - **What if a public field mentions a confidential location?** The file is refused if a record names
-  its own, or if another record publishes the same location. Other records' titles aren't checked,
-  since a location such as "Store" would then rule out ordinary ones.
+  its own in full, or if another record publishes the same location. Anything less is served: the
+  title "Ring (Vault 3)" on a ring in "Vault 3, shelf 12", or when "Vault 3" is confidential, another
+  object's title "Key to Vault 3" or public location "Vault 3, shelf 2". A stricter check would let a
+  location such as "Store" rule out ordinary titles.
+- **Should a file be able to overrule that check?** Here it can't, so an innocent match keeps the
+  server from starting until it's reworded: a silver ring in a store called "Silver", or a public
+  "Floor 1" beside a confidential "Floor -1".
+- **Should a search look inside Chinese, Japanese or Thai text?** Here a word runs to the next space
+  or punctuation, so `北斎` finds nothing in "葛飾北斎", with no diagnostic. Looking inside would need
+  an index of characters and their positions.
+- **Should unsupported services end the session?** Here they do, and its result sets are lost. That
+  includes Delete, so a session with 256 sets can only reuse their names.
 - **Who counts as one client, when the server is nearly full?** Here it's an address, even on a
   private network, so that one machine can't take every session. Researchers who all come through
   one proxy can then use only three quarters of the sessions.
@@ -48,4 +58,6 @@
 - `Ⅷ` is the same word as `VIII`. A numeral such as `½` or `²` is a word by itself, so `1/2` doesn't
   find `½`.
 - A term with no letters or numerals gets diagnostic 125.
+- A bit string that's split into segments, or an integer of over 8 bytes, is a protocol error, though
+  BER allows both.
 - Authentication and other optional fields that the server doesn't use are ignored.

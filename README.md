@@ -23,7 +23,7 @@ Only `title` is required. **A location is confidential unless `location_is_publi
 - a record repeats its own confidential location in another field
 - the same location is public in one record and confidential in another
 
-It can't recognize a location that's worded differently, or mentioned in another object's title, so keep locations out of the public fields.
+It can't recognize a location that's worded differently, given only in part, or mentioned in another object's fields, so keep locations out of the public fields.
 
 A record is sent as a line for each field that it has, such as `Title: Teapot`. Results are in order of title.
 
@@ -59,17 +59,17 @@ A term matches a record that has all of its words in the chosen field, in any or
 | 100 operators and 256 words in a query | Diagnostics 6 and 5 |
 | 64 KiB in a request, and 64 bytes in its reference id | Close, for a protocol error |
 | 15 minutes between requests, and 30 seconds to send one | Close, for lack of activity |
-| As many sessions as fit in half of the memory, at 8 MiB plus 89 bytes a record for each | Close, for lack of resources |
+| As many sessions as fit in half of the memory, at 8 MiB plus 89 bytes a record for each, and in three quarters of the limit on open files | Close, for lack of resources |
 | Half of those sessions for one address, once three quarters of them are taken | Close, for lack of resources |
 
 ## What's proved, and what's only tested
 These follow the rules in NOTES.md. The proofs trust Stet's libraries, and say nothing of timing.
 
-1. **Confidential locations.** Proved: if the file is accepted, each record in it gives exactly one object, which has its location only if that's marked public. So moving the confidential objects changes nothing that the rest of the program is given, and no other code reads a file. The order of the file's lines doesn't show in the order of the records. Only tested: which files are accepted, which does depend on their locations, that a location is confidential by default, and that the log shows none.
+1. **Confidential locations.** Proved: if the file is accepted, each record in it gives exactly one object, which has its location only if that's marked public. So moving the confidential objects changes nothing that the rest of the program is given, and no other code reads a file. The order of the file's lines doesn't show in the order of the records. Only tested: that a location is confidential by default, that the log shows none, and that a file is refused if it repeats one in a public field. No proof keeps a location out of a title.
 2. **Sizes.** Proved: the agreed sizes are never larger than the client proposed, and they're the ones that the Init response is made from. No message is over the exceptional size, and only the answer to a Present of one record may be over the preferred size.
 3. **Batches.** Proved: a range that starts inside the named set gets that set's records from the position asked for, in order, unless its count is negative or its format isn't supported. The response stops early only when the next wouldn't fit, never before the first, and says to resume at the next. Only tested: how many records a Search asks for by its set bounds.
 4. **Large records.** Proved: a record is replaced by a diagnostic only if it wouldn't fit in that response by itself. It's 16 if a Present of just that record, with the same reference id, would send it, and otherwise 17.
-5. **Searches.** Proved: a term finds exactly the objects that have its words in its fields, a search saves exactly what AND, OR and AND-NOT make of those and the saved sets, and the hit count is the size of that set. A search fails only if its database, its set's name or its query is refused, a set that it uses is missing, there's no room for another set, or it's interrupted. Only tested: splitting text into words, reading a query and its attributes, and laying out a record's text.
+5. **Searches.** Proved: a term finds exactly the objects that have its words in its fields, a search saves exactly what AND, OR and AND-NOT make of those and the saved sets, and the hit count is the size of that set. A search fails only if its database, its set's name or its query is refused, a set that it uses is missing, there's no room for another set, or it's interrupted. Only tested: picking out a field's text and splitting it into words, reading a query and its attributes, and laying out a record's text.
 6. **Result sets.** Proved: a session starts with none and never has more than 256. A request changes only the set that a Search names, and overwrites it only if the client allowed that. The compiler checks that answering a request uses no shared state. That each connection has a session of its own is only tested.
 7. **Other clients.** Proved: no index, range or conversion in src/ can panic. Still checked at run time: four assumptions that are written as `panic`, two counters, the depth of recursion, and each session's limits on memory and processor time. Any of those ends just that connection, or stops the server from starting. Only tested: serving one client while others send garbage, stall, stop reading, run heavy queries or take all the sessions they can.
 
