@@ -173,6 +173,21 @@ test "no other fault in the catalogue puts a location in the log" with scenarios
   })
 }
 
+test "a line or paragraph separator is refused as a line feed is" with scenarios {
+  (line, field) = each(
+    (`{"title": "Ring\u2028Location: Gallery 9"}`, "title"),
+    (`{"title": "Ring", "maker": "Ann\u2029Location: Gallery 9"}`, "maker"),
+  )
+  contents = `{"title": "Bowl"}` + "\n{line}"
+  scenarios.run(main, autostart: false, files: [("bad.jsonl", contents.bytes)], () => {
+    ended = run_command("--listen 127.0.0.1:8090 --catalogue bad.jsonl")
+    expect ended.exit_code == 1
+    expect ended.stderr.contains(
+      "line 2 of the catalogue: its {field} has a line break or another control character"
+    )
+  })
+}
+
 fn hits(connection: Str, structure: [u8], name: Str = "default") -> Int? {
   ask(connection, search_request(name, structure)).hits()
 }
@@ -250,6 +265,15 @@ test "a confidential location changes no hit count" with scenarios {
     expect hits("a", term("shelf 12")) == 0
     expect hits("a", term("v", [(5, 1)])) == 0
     expect hits("a", combine(2, term("bowl"), term("vault"))) == 3
+  })
+}
+
+test "a confidential location may have a line break, since it's never shown" with scenarios {
+  line_break = each(`\n`, `\u2028`, `\u2029`)
+  with_catalogue(`{"title": "Ring", "location": "Vault` + line_break + `3"}`, () => {
+    _ = ask("a", init_request())
+    expect hits("a", term("ring")) == 1
+    expect ask("a", present_request("default", 1, 1)).records() == ["Title: Ring\n"]
   })
 }
 
