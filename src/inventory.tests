@@ -68,6 +68,27 @@ test "every public field is checked, for the location and for control characters
   expect parse(line + `~ \u00a0"}`)[0].field(field) == "~ \u{a0}"
 }
 
+// Unicode's own categories say what's a control character or a separator of lines, and it has
+// neither outside its first plane.
+test "no field that's published can have any line break, and it may have any other character" {
+  field = each(Field.all)
+  title: Str = if field is :title { "" } else { `"title":"Ring",` }
+  start = `{` + title + `"location_is_public":true,"` + field.name + `":"a`
+  var escapes = "", others = ""
+  for code in 0..0x10000 {
+    c = Char.of(u32(code)) else continue
+    escape = `\u` + code.hex(4)
+    if unicode.category(c).label is "Cc" | "Zl" | "Zp" {
+      expect parse(start + escape + `b"}`) fails BadLine { problem: :control_character(_), .. }
+    } else {
+      escapes.add(escape)
+      others.push_char(c)
+    }
+  }
+
+  expect parse(start + escapes + `"}`)[0].field(field) == "a{others}"
+}
+
 test "a location can't be both public and confidential" {
   public = `{"title":"Jug","location":"vault  3","location_is_public":true}`
   confidential = `{"title":"Ring","location":"Vault 3"}`
