@@ -19,7 +19,7 @@ It's UTF-8, with a JSON object on each line:
     {"title": "Teapot", "maker": "Hester Bateman", "date": "1790", "materials": "silver, pearwood", "location": "Gallery 5", "location_is_public": true}
 
 Only `title` is required. **A location is confidential unless `location_is_public` is `true`.** The server won't start, and says which line is at fault, if:
-- a line has any other field, a blank title, or a control character in what would be published
+- a line has any other field, a blank title, or a control character or a line break, U+2028 and U+2029 included, in what would be published
 - a record repeats its own confidential location in another field
 - the same location is public in one record and confidential in another
 

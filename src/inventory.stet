@@ -156,16 +156,17 @@ fn Entry.problem(self) -> Problem? {
     text = object.field(field)
 
     // A line break could pass for another field in a plain-text record.
-    if text.chars.any(c => Int(c) < 0x20 or 0x7f <= Int(c) < 0xa0) {
-      return :control_character(field)
-    }
-
+    if text.chars.any(is_control_or_line_break) { return :control_character(field) }
     if secret is some(pieces) and has_run(pieces_of(text), pieces) {
       return :names_its_location(field)
     }
   }
 
   none
+}
+
+fn is_control_or_line_break(c: Char) -> Bool {
+  Int(c) < 0x20 or 0x7f <= Int(c) < 0xa0 or c is '\u{2028}' | '\u{2029}'
 }
 
 fn has_run(pieces: [Text], run: [Text]) -> Bool {
