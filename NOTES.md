@@ -1,41 +1,34 @@
 # Notes
 
-## Open questions about the spec
-- **What counts toward a negotiated size?** The standard counts only the records, and not the bytes
-  around them. The spec says that *responses* respect the sizes, so here every byte of a response
-  counts. That's safe for a client that reads it either way, but a record within a few dozen bytes
-  of a limit gets a diagnostic, where another server might send it.
-- **Which locations are confidential?** The spec doesn't say. Here every location is, unless its
-  record says that it's public.
-- **May a client learn that an object has a confidential location?** Here it may not, since that
-  would mark out what's worth stealing. Such an object looks like one with no location.
-- **What if a public field mentions a confidential location?** The file is refused if a record names
-  its own in full, or if another record publishes the same location. Anything less is served: the
-  title "Ring (Vault 3)" on a ring in "Vault 3, shelf 12", or when "Vault 3" is confidential, another
-  object's title "Key to Vault 3" or public location "Vault 3, shelf 2". A stricter check would let a
-  location such as "Store" rule out ordinary titles.
-- **Should a file be able to overrule that check?** Here it can't, so an innocent match keeps the
-  server from starting until it's reworded: a silver ring in a store called "Silver", or a public
-  "Floor 1" beside a confidential "Floor -1".
-- **Should a search look inside Chinese, Japanese or Thai text?** Here a word runs to the next space
-  or punctuation, so `北斎` finds nothing in "葛飾北斎", with no diagnostic. Looking inside would need
-  an index of characters and their positions.
-- **Should unsupported services end the session?** Here they do, and its result sets are lost. That
-  includes Delete, so a session with 256 sets can only reuse their names.
-- **Who counts as one client, when the server is nearly full?** Here it's an address, even on a
-  private network, so that one machine can't take every session. Researchers who all come through
-  one proxy can then use only three quarters of the sessions.
-
 ## Rules that must always hold
 1. Nobody can learn a confidential location: not from a record, a hit count or the order of results.
+   It influences no match, not even by one character.
 2. No response is larger than the size that I agreed to.
 3. I get as many whole records as fit, and if I resume where I'm told, I miss none and get none twice.
 4. A record that's too big to send gets a diagnostic in its place, and never blocks those after it.
 5. A search finds exactly the objects that my query describes, or else says why it can't.
 6. My result sets are mine alone, and a search changes only the one that it names.
 7. Nothing that one client sends stops the server from serving the others.
+8. A search finds a word in Chinese, Japanese, Korean or Thai text wherever its characters stand
+   together in order, and nowhere else.
+9. Looking inside such text loses no match of a whole word. A term with no unspaced letter matches
+   only whole words, or their beginnings if it's truncated, in a record that has none.
 
 ## Other rules
+- Every byte of a response counts toward a size, the reference id too. The standard counts only the
+  records, so one within a few dozen bytes of a limit gets a diagnostic that it might not elsewhere.
+- A location is confidential unless it's marked public, and its object looks like one with no
+  location.
+- A partial mention of a confidential location is served, such as the title "Ring (Vault 3)" on a
+  ring in "Vault 3, shelf 12". So is a mention in another object's fields. README.md has to warn of
+  both.
+- A file can't overrule the check for a confidential location. An innocent match, such as a silver
+  ring in a store called "Silver", keeps the server from starting until it's reworded.
+- An unsupported service, Delete included, ends the session, and its result sets are lost.
+- One address is one client, even if it's a proxy.
+- A letter is *unspaced* if it's Chinese, Japanese (with `ー`, `々` and `〇`), Korean, Thai, Lao, Khmer
+  or Burmese. A letter and its marks count as one. A word of a field may begin and end on either
+  side of one, and spaces beside one don't count, though punctuation still separates.
 - A search that fails drops any old set of its name, as the standard says, unless it was the name
   that was refused or the replace indicator was off. A query may use the set that it replaces.
 - A Present that runs past the end of a set gets the records up to the end. One that starts outside
@@ -58,6 +51,6 @@
 - `Ⅷ` is the same word as `VIII`. A numeral such as `½` or `²` is a word by itself, so `1/2` doesn't
   find `½`.
 - A term with no letters or numerals gets diagnostic 125.
-- A bit string that's split into segments, or an integer of over 8 bytes, is a protocol error, though
-  BER allows both.
+- A bit string that's split into segments, or an integer of over 8 bytes, is a protocol error that
+  ends the session, though BER allows both.
 - Authentication and other optional fields that the server doesn't use are ignored.
