@@ -2,7 +2,7 @@
 import text_search
 import unicode
 
-// Returns the runs of letters and numerals, in lower case and without accents.
+// Returns the stretches of letters and numerals, in lower case and without accents.
 pub fn words_of(text: Str) -> List<Text> {
   folded = fold(spell_numerals(text))
   unicode
@@ -10,6 +10,71 @@ pub fn words_of(text: Str) -> List<Text> {
     .filter(word => not word.is_empty())
     .map(word => copy word)
 }
+
+// Splits one of the words that `words_of` gives, at each place where a match may begin or end. A
+// *segment* is an unspaced letter with its marks, or all that's between two of those.
+pub fn segments_of(word: Str) -> List<Text> {
+  var segments = List<Text>(), rest: Str = word
+  while next_segment(rest) is some(segment) {
+    segments.push(copy segment.text)
+    rest = segment.rest
+  }
+
+  segments
+}
+
+// Splits a field into *runs*, each of which is the segments that stand side by side. Punctuation
+// ends a run, and so do spaces that aren't beside an unspaced letter.
+pub fn runs_of(text: Str) -> List<List<Text>> {
+  folded = fold(spell_numerals(text))
+  var runs = List<List<Text>>(), rest: Str = folded, was_unspaced = false
+  while next_segment(rest) is some(segment) {
+    is_joined = (was_unspaced or segment.is_unspaced) and segment.gap.chars.all(is_space)
+    if is_joined and edit runs.last() is some(run) {
+      run.push(copy segment.text)
+    } else {
+      runs.push([copy segment.text])
+    }
+
+    rest = segment.rest
+    was_unspaced = segment.is_unspaced
+  }
+
+  runs
+}
+
+// The first segment of a folded text, with what comes before and after it.
+data Segment { gap: Str, text: Str, rest: Str, is_unspaced: Bool }
+
+fn next_segment(folded: Str) -> Segment? {
+  (gap, start) = unicode.split_prefix_where(folded, c => not is_word_char(c))
+  (first, first_size) = try start.decode_char(0)
+  is_unspaced = is_unspaced_letter(first)
+  (_, rest) = unicode.split_prefix_where(start[first_size..], c => if is_unspaced {
+    is_mark(c)
+  } else {
+    is_word_char(c) and not is_unspaced_letter(c)
+  })
+
+  Segment { gap, text: start[..start.size - rest.size], rest, is_unspaced }
+}
+
+// Chinese, Japanese, Korean, Thai, Lao, Khmer or Burmese.
+fn is_unspaced_letter(c: Char) -> Bool {
+  match unicode.script(c) {
+    :han | :bopomofo | :hiragana | :katakana | :hangul | :thai | :lao | :khmer | :myanmar =>
+      unicode.is_letter(c) or unicode.category(c) is :letter_number
+    // Unicode gives these to no one script, since Japanese has several.
+    else => c is '〆' | '〱'..='〵' | '〼' | 'ー' | 'ｰ' | 'ﾞ' | 'ﾟ'
+  }
+}
+
+// The voicing marks of half-width katakana count too, though Unicode has them as letters.
+fn is_mark(c: Char) -> Bool {
+  unicode.category(c) is :nonspacing_mark | :spacing_mark or c is 'ﾞ' | 'ﾟ'
+}
+
+fn is_space(c: Char) -> Bool { c.is_space() or c == '\u{200b}' }
 
 // Gives the same text whatever its case and accents, and whether or not its letters are composed.
 // text_search does that only for the common alphabets, so this does the rest first.
@@ -70,7 +135,7 @@ pub fn pieces_of(text: Str) -> List<Text> {
 fn is_word_char(c: Char) -> Bool {
   unicode.is_letter(c)
     or unicode.category(c) is :decimal_number | :letter_number | :other_number
-    or unicode.category(c) is :nonspacing_mark | :spacing_mark
+    or is_mark(c)
 }
 
 expect words_of("Blue-and-white BOWL, c.1720") == ["blue", "and", "white", "bowl", "c", "1720"]
@@ -84,3 +149,7 @@ expect words_of("一九〇五") == ["一九〇五"]
 expect words_of("ガラス мой कुल") == ["ガラス", "мой", "कुल"]
 expect words_of(" -- ").is_empty()
 expect pieces_of("第12収蔵庫, Shelf 3b") == ["第", "12", "収", "蔵", "庫", "shelf", "3b"]
+expect segments_of("伊万里bowl第112号") == ["伊", "万", "里", "bowl", "第", "112", "号"]
+
+expect runs_of("葛飾 北斎、Edo era 1831 年")
+  == [["葛", "飾", "北", "斎"], ["edo"], ["era"], ["1831", "年"]]

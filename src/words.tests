@@ -51,3 +51,38 @@ test "no accent or variation selector changes a word" {
     expect (code, words_of("Tsa{mark}r 葛{mark}飾")) == (code, ["tsar", "葛飾"])
   }
 }
+
+// This goes by Unicode's lists of the scripts that use each letter, which the code doesn't read.
+test "a word is split beside the letters of the unspaced scripts, and beside nothing else" {
+  scripts = ["Hani", "Bopo", "Hira", "Kana", "Hang", "Thai", "Laoo", "Khmr", "Mymr"]
+  ranges = scripts.flat_map(name => unicode.property_ranges("scx={name}") else panic("a script"))
+  var used = Set<Int>()
+  for range in ranges.chunks(2) {
+    for code in range[0]..=range[1] { used.add(code) }
+  }
+
+  // Latin text has the apostrophe and the tone marks below U+0300 too.
+  for c in chars_where(c => unicode.is_letter(c) or unicode.category(c).label is "Nl" | "Nd") {
+    is_unspaced = used.has(Int(c)) and Int(c) >= 0x300 and not unicode.is_digit(c)
+    expect (c, segments_of("a{c}b").size) == (c, if is_unspaced { 3 } else { 1 })
+  }
+}
+
+test "an unspaced letter keeps its marks" {
+  expect segments_of("สมาธิ") == ["ส", "ม", "า", "ธิ"]
+  expect segments_of("ເຈົ້າ") == ["ເ", "ຈົ້", "າ"]
+  expect segments_of("ព្រះ") == ["ព្", "រះ"]
+  expect segments_of("ဘုရား") == ["ဘု", "ရား"]
+  expect segments_of("ｶﾞﾗｽ") == ["ｶﾞ", "ﾗ", "ｽ"]
+}
+
+test "spaces don't count beside an unspaced letter, and do anywhere else" {
+  space = each(" ", "   ", "\u{a0}", "\u{2009}", "\u{3000}", "\u{200b}", " \u{200b}\u{3000}")
+  text = ["", "北", "斎", "a", "b", "ธิ", "1", "2", ""].join(space)
+  expect runs_of(text) == [["北", "斎", "a"], ["b", "ธิ", "1"], ["2"]]
+}
+
+test "punctuation separates, even between spaces" {
+  gap = each("、", "・", "-", "。", "（", "๚", "។", "။", " , ", "\u{200b}/")
+  expect runs_of("{gap}瓷{gap}釉{gap}a{gap}") == [["瓷"], ["釉"], ["a"]]
+}
