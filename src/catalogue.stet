@@ -2,7 +2,7 @@
 import ./object { Field, Object }
 import ./record_set { RecordSet }
 import ./word_index { WordIndex }
-import ./words { fold, words_of }
+import ./words { fold, runs_of }
 
 // This is the name that most clients use unless they're told another.
 pub const database_name = "Default"
@@ -17,17 +17,17 @@ pub type Catalogue {
   claim @indexes.size == Field.all.size
 
 // Matches a record that has all of these words, each in one of these fields. If it's truncated, the
-// last only has to begin a word. The words come from `words_of`.
-pub data Term { fields: List<Field>, words: List<Text>, is_truncated: Bool }
+// last may end anywhere. The words come from `words_of`, and each is split by `segments_of`.
+pub data Term { fields: List<Field>, words: List<List<Text>>, is_truncated: Bool }
 
 pub fn Catalogue.new(take objects: List<Object>) -> Catalogue {
   // Each object has one record, which shows its fields and is found by their words.
   claim is_permutation(result.objects, objects) and result.records.size == objects.size
   claim every record, object in result.objects { result.records[record] == plain_text(object) }
   claim every field: Field {
-    words = result.indexes[Int(field)].words
-    words.size == objects.size
-      and every record, object in result.objects { words[record] == words_of(object.field(field)) }
+    runs = result.indexes[Int(field)].runs
+    runs.size == objects.size
+      and every record, object in result.objects { runs[record] == runs_of(object.field(field)) }
   }
 
   claim every later in 1..objects.size {

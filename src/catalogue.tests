@@ -26,7 +26,7 @@ test "the index finds what reading every record would" (
   wanted = others.first_items(2)
   set = catalogue.find(Term {
     fields,
-    words: (wanted + [last]).map(word => copy word.name),
+    words: (wanted + [last]).map(word => [copy word.name]),
     is_truncated,
   })
 

@@ -258,6 +258,81 @@ test "a word is found whatever its case and accents, and however it's encoded" w
   })
 }
 
+const unspaced_objects: List<(Text, Text)> = [
+  ("A", `{"title":"神奈川沖浪裏","maker":"葛飾北斎","date":"1831年"}`),
+  ("B", `{"title":"凱風快晴","maker":"葛飾 北斎","date":"1831"}`),
+  ("C", `{"title":"青花瓶","location":"三号库房"}`),
+  (
+    "D",
+    `{"title":"青花碗与花瓶","materials":"瓷、釉","location":"二号展厅","location_is_public":true}`,
+  ),
+  ("E", `{"title":"พระพุทธรูปปางสมาธิ"}`),
+  ("F", `{"title":"고려청자매병"}`),
+  ("G", `{"title":"伊万里bowl第112号"}`),
+]
+
+fn with_unspaced_objects(scenario: fn()) {
+  with_catalogue(unspaced_objects.map(((_, line)) => copy line).join("\n"), () => {
+    _ = ask("a", init_request())
+    scenario()
+  })
+}
+
+// Returns the letters of the objects that a search finds, which it tells by their titles.
+fn found(structure: [u8]) -> Text {
+  reply = ask("a", search_request("s", structure, SearchOptions { bounds: (9, 10, 0) }))
+  expect reply.hits() == reply.records().size
+  titles = reply.records().map(record => copy record.lines()[0].trim_prefix("Title: "))
+  unspaced_objects
+    .filter(((_, line)) => titles.any(title => line.contains(`"title":"` + title + `"`)))
+    .map(((letter, _)) => copy letter)
+    .join("")
+}
+
+test "a name is found with or without its space, and a year beside its unit" with scenarios {
+  with_unspaced_objects(() => {
+    for name in ["北斎", "葛飾北斎", "北斎 葛飾"] { expect found(term(name, [(1, 1003)])) == "AB" }
+    expect found(term("1831", [(1, 30)])) == "AB"
+    expect found(term("斎北")) == ""
+    expect found(term("北斎", [(1, 4)])) == ""
+  })
+}
+
+test "a word's characters have to stand together, in one field" with scenarios {
+  with_unspaced_objects(() => {
+    expect found(term("青花")) == "CD"
+    expect found(term("碗")) == "D"
+    expect found(combine(2, term("青花"), term("碗"))) == "C"
+    expect found(term("青花瓶")) == "C"
+    expect found(term("青花瓶", [(4, 1)])) == "C"
+    expect found(term("瓷 釉")) == "D"
+    expect found(term("瓷釉")) == ""
+    expect found(term("浪裏葛飾")) == ""
+  })
+}
+
+test "only a truncated word may end before a letter's mark, or inside a number" with scenarios {
+  with_unspaced_objects(() => {
+    for word in ["พระพุทธรูป", "สมาธิ"] { expect found(term(word)) == "E" }
+    expect found(term("สมาธ")) == ""
+    expect found(term("สมาธ", [(5, 1)])) == "E"
+    expect found(term("청자")) == "F"
+    for word in ["bowl", "112", "112号"] { expect found(term(word)) == "G" }
+    for word in ["bow", "12号", "第1"] { expect found(term(word)) == "" }
+    expect found(term("第1", [(5, 1)])) == "G"
+  })
+}
+
+test "no character of a confidential location is found" with scenarios {
+  with_unspaced_objects(() => {
+    expect found(term("展厅")) == "D"
+    expect found(term("号")) == "DG"
+    for word in ["库房", "三", "库", "房", "三号", "号库", "三号库房"] {
+      expect found(term(word)) == "" and found(term(word, [(5, 1)])) == ""
+    }
+  })
+}
+
 test "a confidential location changes no hit count" with scenarios {
   with_server(() => {
     _ = ask("a", init_request())

@@ -5,7 +5,7 @@ import ./catalogue { Term }
 import ./diagnostic { Condition, Diagnostic }
 import ./object { Field }
 import ./query { Operator, Query }
-import ./words { words_of }
+import ./words { segments_of, words_of }
 
 // These bound the work that one search can ask for.
 pub const max_operators = 100
@@ -91,7 +91,7 @@ fn decode_term(operand: Element) -> Term {
   term
 }
 
-fn decode_words(value: Element) -> List<Text> {
+fn decode_words(value: Element) -> List<List<Text>> {
   bytes = match value.context_number() {
     45 | 216 => value.octets()
     215 => "{value.integer()}".into_bytes()
@@ -103,7 +103,7 @@ fn decode_words(value: Element) -> List<Text> {
     fail Diagnostic(:malformed_term, "it has no letters or digits")
   }
 
-  words
+  words.map(word => segments_of(word))
 }
 
 fn apply_attribute(edit term: Term, kind: Int, value: Int) {

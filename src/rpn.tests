@@ -16,13 +16,13 @@ fn operand(attributes: [u8], value: [u8]) -> List<u8> {
 }
 
 test "operators, terms and result sets are read in order" {
-  bowls = Query.term(Term { fields: [:title], words: ["blue", "bo"], is_truncated: true })
+  bowls = Query.term(Term { fields: [:title], words: [["blue"], ["bo"]], is_truncated: true })
   bytes = type_1(combine(2, term("Blue Bo", [(1, 4), (5, 1)]), result_set("seen")))
   expect read_query(bytes) == :combined(:first_only, bowls, :result_set("seen"))
 }
 
 test "a term may be a number, and with no attributes it searches every field" {
-  expected = Query.term(Term { fields: copy Field.all, words: ["1784"], is_truncated: false })
+  expected = Query.term(Term { fields: copy Field.all, words: [["1784"]], is_truncated: false })
   expect read_query(operand([], number(0x9f8157, 1784))) == expected
   expect read_query(operand([], element(0x9f8158, "1784"))) == expected
 }
@@ -52,7 +52,7 @@ test "each use attribute searches the fields that README.md gives for it" {
   for use in 0..=5001 {
     bytes = type_1(term("a", [(1, use)]))
     if cases.first_where(((uses, _)) => uses.has(use)) is some((_, fields)) {
-      expect read_query(bytes) == :term(Term { fields, words: ["a"], is_truncated: false })
+      expect read_query(bytes) == :term(Term { fields, words: [["a"]], is_truncated: false })
     } else {
       expect verdict(bytes) == "114 {use}"
     }
@@ -106,4 +106,11 @@ test "a query may have 100 operators and 256 words" {
 
   expect verdict(type_1(combine(0, term("a ".repeat(255)), term("b")))) == "accepted"
   expect verdict(type_1(combine(0, term("a ".repeat(255)), term("b c")))) == "5 256"
+}
+
+test "a word counts once toward the limit, however many unspaced letters it has" {
+  expect verdict(type_1(term("葛飾北斎 ".repeat(256)))) == "accepted"
+  expect verdict(type_1(term("葛飾北斎 ".repeat(256) + "画"))) == "5 256"
+  expect verdict(type_1(term("葛飾北斎".repeat(256), [(4, 1)]))) == "accepted"
+  expect verdict(type_1(term("葛飾 北斎", [(4, 1)]))) == "118 1"
 }

@@ -1,112 +1,146 @@
-// Which records have each word, for one field.
+// Which records have each word, for one field. A word is given as its segments, and most have one.
 import ./record_set { RecordSet }
-import ./words { words_of }
+import ./run_index { RunIndex, run_has, segment_matches }
+import ./words { runs_of }
 
-data Posting { word: Text, records: List<u32> }
+data Posting { segment: Text, records: List<u32> }
 
-// The postings are in order of their words, so those with the same prefix are together.
-// `words` has each record's words, for the claims to go by.
-pub type WordIndex { postings: List<Posting>, pub readonly words: ProofOnly<List<List<Text>>> }
+// The postings are in order of their segments, so those with the same prefix are together.
+// `long_runs` has the runs of several segments, which only text with unspaced letters has.
+// `runs` has each record's runs, for the claims to go by.
+pub type WordIndex {
+  postings: List<Posting>,
+  long_runs: RunIndex,
+  pub readonly runs: ProofOnly<List<List<List<Text>>>>,
+}
   claim every posting in @postings {
-    every record in posting.records { record < @words.size and @words[record].has(posting.word) }
+    every record in posting.records { has_segment(@runs, record, posting.segment) }
   }
-  claim every record, its_words in @words {
-    every word in its_words {
-      any posting in @postings {
-        posting.word == word and any listed in posting.records { listed == record }
+  claim every record, its_runs in @runs {
+    every run in its_runs {
+      every segment in run {
+        any posting in @postings {
+          posting.segment == segment and any listed in posting.records { listed == record }
+        }
       }
     }
   }
   claim every later in 0..@postings.size {
-    every earlier in 0..later { @postings[earlier].word <= @postings[later].word }
+    every earlier in 0..later { @postings[earlier].segment <= @postings[later].segment }
   }
 
-pub spec fn word_matches(candidate: [u8], word: [u8], is_prefix: Bool) -> Bool {
-  if is_prefix { candidate.starts_with(word) } else { candidate == word }
+spec fn has_segment(runs: [List<List<Text>>], record: Int, segment: Text) -> Bool {
+  0 <= record < runs.size and any run in runs[record] { run.has(segment) }
 }
 
-pub spec fn WordIndex.has_match(self, record: Int, word: [u8], is_prefix: Bool) -> Bool {
-  0 <= record < @words.size
-    and any candidate in @words[record] { word_matches(candidate, word, is_prefix) }
+pub spec fn WordIndex.has_match(self, record: Int, word: [Text], is_prefix: Bool) -> Bool {
+  0 <= record < @runs.size and any run in @runs[record] { run_has(run, word, is_prefix) }
 }
 
-// Whether the index lists the record under a word that matches.
-spec fn WordIndex.lists(self, record: Int, word: [u8], is_prefix: Bool) -> Bool {
-  any posting in @postings { posting.lists(record, word, is_prefix) }
+// Whether the index lists the record under a segment that matches.
+spec fn WordIndex.lists(self, record: Int, segment: [u8], is_prefix: Bool) -> Bool {
+  any posting in @postings { posting.lists(record, segment, is_prefix) }
 }
 
-spec fn Posting.lists(self, record: Int, word: [u8], is_prefix: Bool) -> Bool {
-  word_matches(@word, word, is_prefix) and any listed in @records { listed == record }
+spec fn Posting.lists(self, record: Int, segment: [u8], is_prefix: Bool) -> Bool {
+  segment_matches(@segment, segment, is_prefix) and any listed in @records { listed == record }
 }
 
 // `text_of` gives the field's text in each record, from 0 up to `record_count`.
 pub fn WordIndex.new(record_count: Size, text_of: fn(Size) -> Text) -> WordIndex {
-  claim result.words.size == record_count
-  claim every record in 0..record_count { result.words[record] == words_of(text_of(record)) }
+  claim result.runs.size == record_count
+  claim every record in 0..record_count { result.runs[record] == runs_of(text_of(record)) }
 
-  var records_by_word = Map<Text, List<u32>>()
-  spec var seen = List<List<Text>>()
+  var records_by_segment = Map<Text, List<u32>>(), long_runs = RunIndex.new()
+  spec var seen = List<List<List<Text>>>()
   for record in 0..record_count {
     invariant seen.size == record
-    invariant every done in 0..record { seen[done] == words_of(text_of(done)) }
-    invariant lists_only(records_by_word, seen)
-    invariant every done in 0..record { lists_all(records_by_word, done, seen[done]) }
+    invariant every done in 0..record { seen[done] == runs_of(text_of(done)) }
+    invariant lists_only(records_by_segment, seen)
+    invariant every done in 0..record { lists_all(records_by_segment, done, seen[done]) }
 
     number = u32.of(record) else panic("a catalogue has fewer than 2^32 records")
-    words = words_of(text_of(record))
-    spec seen = seen + [words]
-    for at, word in words {
-      invariant lists_only(records_by_word, seen)
-      invariant every done in 0..record { lists_all(records_by_word, done, seen[done]) }
-      invariant lists_all(records_by_word, record, words[..at])
+    runs = runs_of(text_of(record))
+    spec seen = seen + [runs]
+    for at, run in runs {
+      invariant lists_only(records_by_segment, seen)
+      invariant every done in 0..record { lists_all(records_by_segment, done, seen[done]) }
+      invariant lists_all(records_by_segment, record, runs[..at])
 
-      edit records = records_by_word.get_or_insert(word, [])
-      if records.last() != number { records.push(number) }
+      for segment in run {
+        edit records = records_by_segment.get_or_insert(segment, [])
+        if records.last() != number { records.push(number) }
+      }
+
+      if run.size > 1 { long_runs.add(number, run) }
     }
   }
 
-  var postings = records_by_word.map((word, records) => Posting { word, records })
-  postings.sort_by(posting => posting.word[..])
-  WordIndex { postings, words: proof_only(seen) }
+  var postings = records_by_segment.map((segment, records) => Posting { segment, records })
+  postings.sort_by(posting => posting.segment[..])
+  WordIndex { postings, long_runs, runs: proof_only(seen) }
 }
 
-spec fn lists_only(records_by_word: Map<Text, List<u32>>, words: [List<Text>]) -> Bool {
-  every word, records in records_by_word {
-    every record in records { record < words.size and words[record].has(word) }
+spec fn lists_only(records_by_segment: Map<Text, List<u32>>, runs: [List<List<Text>>]) -> Bool {
+  every segment, records in records_by_segment {
+    every record in records { has_segment(runs, record, segment) }
   }
 }
 
-spec fn lists_all(records_by_word: Map<Text, List<u32>>, record: Int, words: [Text]) -> Bool {
-  every word in words {
-    records_by_word.get(word) is some(records) and any listed in records { listed == record }
+spec fn lists_all(
+  records_by_segment: Map<Text, List<u32>>,
+  record: Int,
+  runs: [List<Text>],
+) -> Bool {
+  every run in runs {
+    every segment in run {
+      records_by_segment.get(segment) is some(records)
+        and any listed in records { listed == record }
+    }
   }
 }
 
-// Adds the records that have this word, or with `is_prefix`, any word that begins with it.
-pub fn WordIndex.add_matches(self, edit found: RecordSet, word: Str, is_prefix: Bool) {
+// Adds the records that have this word. With `is_prefix`, it may end anywhere.
+pub fn WordIndex.add_matches(self, edit found: RecordSet, word: [Text], is_prefix: Bool) {
   claim every record: Int {
     found.has(record) == ((old found).has(record) or @has_match(record, word, is_prefix))
   }
 
-  prove every record: Int {
-    @has_match(record, word, is_prefix) == @lists(record, word, is_prefix)
+  match word {
+    [] => {}
+    [segment] => @add_listed(edit found, segment, is_prefix)
+    else => @long_runs.add_matches(edit found, word, is_prefix)
+  }
+}
+
+// Adds the records that have this segment, or with `is_prefix`, any that begins with it.
+fn WordIndex.add_listed(self, edit found: RecordSet, segment: Str, is_prefix: Bool) {
+  claim every record: Int {
+    found.has(record) == ((old found).has(record) or @lists(record, segment, is_prefix))
   }
 
-  first = @postings.partition_point(each => each.word < word)
+  first = @postings.partition_point(each => each.segment < segment)
 
   // Every match is at `first` or after it. They're together, so the loop can stop at the first
   // miss.
-  prove every at in 0..first { not word_matches(@postings[at].word, word, is_prefix) }
+  prove every at in 0..first {
+    not segment_matches(@postings[at].segment, segment, is_prefix)
+  }
 
   for at in first..@postings.size {
     invariant every record: Int {
       found.has(record)
         == ((old found).has(record)
-          or any done in 0..at { @postings[done].lists(record, word, is_prefix) })
+          or any done in 0..at { @postings[done].lists(record, segment, is_prefix) })
     }
 
     posting = @postings[at]
-    is_match = if is_prefix { posting.word.starts_with(word) } else { posting.word == word }
+    is_match = if is_prefix {
+      posting.segment.starts_with(segment)
+    } else {
+      posting.segment == segment
+    }
+
     if not is_match { break }
 
     spec before = found
