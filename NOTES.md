@@ -29,6 +29,10 @@
 - A letter is *unspaced* if it's Chinese, Japanese (with `ー`, `々` and `〇`), Korean, Thai, Lao, Khmer
   or Burmese. A letter and its marks count as one. A word of a field may begin and end on either
   side of one, and spaces beside one don't count, though punctuation still separates.
+- The spaces that don't count are Unicode's and the zero-width space. A joiner such as U+200D or
+  U+2060 separates. A space between a letter and its mark doesn't count, but a word may end there.
+- Bopomofo and half-width katakana are unspaced, and `ｶﾞ` is one letter. The digits of Thai, Lao, Khmer
+  and Burmese aren't letters, so a number in them is matched whole.
 - A search that fails drops any old set of its name, as the standard says, unless it was the name
   that was refused or the replace indicator was off. A query may use the set that it replaces.
 - A Present that runs past the end of a set gets the records up to the end. One that starts outside

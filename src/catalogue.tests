@@ -65,3 +65,147 @@ test "a title has the same place in the order, however it's written" {
   objects = titles.map(title => Object { title, maker: "", date: "", materials: "", location: "" })
   expect Catalogue.new(objects).records == titles.map(title => "Title: {title}\n")
 }
+
+// A character of each kind that the rules for unspaced text tell apart.
+table Sign | text: Str {
+  han      | "北"
+  thai     | "ก"
+  mark     | "\u{e34}"
+  latin    | "a"
+  digit    | "1"
+  space    | " "
+  comma    | "、"
+}
+
+fn Sign.is_in_word(self) -> Bool { self is not :space | :comma }
+
+fn written(signs: [Sign]) -> Text { signs.map(sign => sign.text).join("") }
+
+// Whether these end with an unspaced letter, and any marks that it has.
+fn ends_unspaced(signs: [Sign]) -> Bool {
+  signs.last_where(sign => sign is not :mark) is some(:han | :thai)
+}
+
+// Whether a word of the field may begin or end before its character `at`.
+fn is_edge(field: [Sign], at: Int) -> Bool {
+  at == 0
+    or at == field.size
+    or not field[at - 1].is_in_word()
+    or not field[at].is_in_word()
+    or field[at] is :han | :thai
+    or (ends_unspaced(field[..at]) and field[at] is not :mark)
+}
+
+// A plain model, which reads the field a character at a time from `start`.
+fn reads_at(field: [Sign], start: Int, word: [Sign], is_truncated: Bool) -> Bool {
+  var at = start
+  for count, sign in word {
+    next = at + (field[at..].find_where(other => other is not :space) else return false)
+    is_beside = ends_unspaced(field[..at]) or field[next] is :han | :thai
+    if count > 0 and is_beside and field[next] is not :mark { at = next }
+    if field[at] != sign { return false }
+    at += 1
+  }
+
+  is_edge(field, start) and (is_truncated or is_edge(field, at))
+}
+
+// A mark after a space either begins a word, as it would in any script, or goes with its letter.
+fn model_has(field: [Sign], word: [Sign], is_truncated: Bool) -> Bool {
+  for reading in [field, with_marks_closed_up(field)[..]] {
+    for start in 0..reading.size {
+      if reads_at(reading, start, word, is_truncated) { return true }
+    }
+  }
+
+  false
+}
+
+// Leaves out the spaces between an unspaced letter and its marks.
+fn with_marks_closed_up(field: [Sign]) -> List<Sign> {
+  var closed = List<Sign>()
+  for at, sign in field {
+    is_before_mark = field[at..].first_where(other => other is not :space) is some(:mark)
+    if not (sign is :space and is_before_mark and ends_unspaced(closed)) { closed.push(sign) }
+  }
+
+  closed
+}
+
+// The titles keep the records in the order of their makers.
+fn catalogue_of_makers(makers: [List<Sign>]) -> Catalogue {
+  Catalogue.new(List.filled_by(makers.size, at => Object {
+    title: at.zero_pad(6),
+    maker: written(makers[at]),
+    date: "",
+    materials: "",
+    location: "",
+  }))
+}
+
+fn Catalogue.expect_model(self, makers: [List<Sign>], word: [Sign], is_truncated: Bool) {
+  words = [words.segments_of(written(word))]
+  set = @find(Term { fields: [:maker], words, is_truncated })
+  found = Set.of(set.page(0, set.count()))
+  var wrong = List<List<Sign>>()
+  for at, maker in makers {
+    if found.has(at) != model_has(maker, word, is_truncated) { wrong.push(maker) }
+  }
+
+  expect (word, is_truncated, wrong.first_items(3)) == (word, is_truncated, [])
+}
+
+fn every_text(signs: [Sign], longest: Int) -> List<List<Sign>> {
+  if longest == 0 { return [] }
+  every_text(signs, longest - 1).flat_map(text => signs.map(sign => text + [sign]))
+    + signs.map(sign => List.filled(1, sign))
+}
+
+test "every short word is found in just the short fields where a plain model finds it" {
+  makers = every_text([:han, :thai, :mark, :latin, :space, :comma], 5)
+  catalogue = catalogue_of_makers(makers)
+  for word in every_text([:han, :thai, :mark, :latin], 3) {
+    for is_truncated in [false, true] { catalogue.expect_model(makers, word, is_truncated) }
+  }
+}
+
+// A word is cut from the fields as if they were all one, so it's often in one of them, and often
+// just misses.
+test "a longer word is found where the plain model finds it" (
+  letters: List<List<Letter>>,
+  start: u8,
+  size: u8,
+  is_truncated: Bool,
+) {
+  makers = letters.map(maker => maker.flat_map(letter => letter.signs()))
+  all = makers.flat_map(maker => maker.filter(sign => sign.is_in_word()))
+  word = all[Int(start) % (all.size + 1)..].first_items(1 + Int(size) % 8)
+  if not word.is_empty() {
+    catalogue_of_makers(makers).expect_model(makers, word, is_truncated)
+  }
+}
+
+type Letter = han | thai | marked | latin | digit | space | comma
+
+fn Letter.signs(self) -> List<Sign> {
+  if Sign.from_name(@name) is some(sign) { [sign] } else { [:thai, :mark] }
+}
+
+test "looking inside a field loses none of its whole words, nor any beginning of one" (
+  signs: List<Sign>,
+  others: List<Char>,
+) {
+  text = written(signs) + others.map(c => "{c}").join("") + written(signs)
+  catalogue =
+    Catalogue.new([Object { title: text, maker: "", date: "", materials: "", location: "" }])
+  for word in words.words_of(text) {
+    whole = Term { fields: [:title], words: [words.segments_of(word)], is_truncated: false }
+    expect catalogue.find(whole).count() == 1
+    var beginning = ""
+    for c in word.chars {
+      beginning.push_char(c)
+      term = Term { ..whole, words: [words.segments_of(beginning)], is_truncated: true }
+      expect catalogue.find(term).count() == 1
+    }
+  }
+}

@@ -323,6 +323,25 @@ test "only a truncated word may end before a letter's mark, or inside a number" 
   })
 }
 
+test "a space between a letter and its mark doesn't count, and still ends a word" with scenarios {
+  with_catalogue(titled(["สมาธ \u{0e34} ปาง"]), () => {
+    _ = ask("a", init_request())
+    for word in ["สมาธิ", "สมาธิปาง", "สมาธ"] { expect hits("a", term(word)) == 1 }
+    expect hits("a", term("สมาธปาง")) == 0
+  })
+}
+
+test "Hebrew, Arabic and Hindi are matched by whole words" with scenarios {
+  (title, word, inside) =
+    each(("קערה גדולה", "קערה", "ערה"), ("وعاء كبير", "كبير", "كب"), ("बुद्ध मूर्ति", "मूर्ति", "मूर्"))
+  with_catalogue(titled([title]), () => {
+    _ = ask("a", init_request())
+    expect hits("a", term(word)) == 1
+    expect hits("a", term(inside)) == 0
+    expect hits("a", term(title.replace(" ", ""))) == 0
+  })
+}
+
 test "no character of a confidential location is found" with scenarios {
   with_unspaced_objects(() => {
     expect found(term("展厅")) == "D"

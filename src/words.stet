@@ -37,7 +37,13 @@ pub fn runs_of(text: Str) -> List<List<Text>> {
     }
 
     rest = segment.rest
-    was_unspaced = segment.is_unspaced
+    was_unspaced = segment.is_unspaced or (is_joined and segment.text.chars.all(is_mark))
+  }
+
+  // Text that's copied from a PDF may have a space between a letter and its mark. That space
+  // doesn't count, but a word still ends at it, so the run is given both ways.
+  for at in 0..runs.size {
+    if runs[at][1..].any(starts_with_mark) { runs.push(segments_of(runs[at].join(""))) }
   }
 
   runs
@@ -73,6 +79,8 @@ fn is_unspaced_letter(c: Char) -> Bool {
 fn is_mark(c: Char) -> Bool {
   unicode.category(c) is :nonspacing_mark | :spacing_mark or c is 'ﾞ' | 'ﾟ'
 }
+
+fn starts_with_mark(text: Str) -> Bool { text.decode_char(0) is some((c, _)) and is_mark(c) }
 
 fn is_space(c: Char) -> Bool { c.is_space() or c == '\u{200b}' }
 
