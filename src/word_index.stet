@@ -28,6 +28,20 @@ pub type WordIndex {
   claim every later in 0..@postings.size {
     every earlier in 0..later { @postings[earlier].segment <= @postings[later].segment }
   }
+  claim holds_only(@long_runs, @runs)
+  claim every record, its_runs in @runs { holds_all(@long_runs, record, its_runs) }
+
+spec fn holds_only(long_runs: RunIndex, runs: [List<List<Text>>]) -> Bool {
+  every held in long_runs.runs {
+    0 <= held.record < runs.size and runs[held.record].has(held.segments)
+  }
+}
+
+spec fn holds_all(long_runs: RunIndex, record: Int, runs: [List<Text>]) -> Bool {
+  every run in runs {
+    run.size <= 1 or any held in long_runs.runs { held.record == record and held.segments == run }
+  }
+}
 
 spec fn has_segment(runs: [List<List<Text>>], record: Int, segment: Text) -> Bool {
   0 <= record < runs.size and any run in runs[record] { run.has(segment) }
@@ -58,6 +72,8 @@ pub fn WordIndex.new(record_count: Size, text_of: fn(Size) -> Text) -> WordIndex
     invariant every done in 0..record { seen[done] == runs_of(text_of(done)) }
     invariant lists_only(records_by_segment, seen)
     invariant every done in 0..record { lists_all(records_by_segment, done, seen[done]) }
+    invariant holds_only(long_runs, seen)
+    invariant every done in 0..record { holds_all(long_runs, done, seen[done]) }
 
     number = u32.of(record) else panic("a catalogue has fewer than 2^32 records")
     runs = runs_of(text_of(record))
@@ -66,6 +82,9 @@ pub fn WordIndex.new(record_count: Size, text_of: fn(Size) -> Text) -> WordIndex
       invariant lists_only(records_by_segment, seen)
       invariant every done in 0..record { lists_all(records_by_segment, done, seen[done]) }
       invariant lists_all(records_by_segment, record, runs[..at])
+      invariant holds_only(long_runs, seen)
+      invariant every done in 0..record { holds_all(long_runs, done, seen[done]) }
+      invariant holds_all(long_runs, record, runs[..at])
 
       for segment in run {
         edit records = records_by_segment.get_or_insert(segment, [])
