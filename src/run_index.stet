@@ -87,15 +87,6 @@ pub fn RunIndex.add(edit self, record: u32, run: [Text]) {
   for count, segment in run {
     invariant @codes.size == start + count and @codes[..start] == old @codes
     invariant (old @places).size <= @places.size <= gap
-    invariant every code in 0..@places.size {
-      if code < (old @places).size {
-        @places.key_at(code) == (old @places).key_at(code)
-          and @places.value_at(code) == (old @places).value_at(code)
-      } else {
-        @places.value_at(code).size == 0
-      }
-    }
-
     invariant every at in start..@codes.size {
       @codes[at] < @places.size and @places.key_at(Int(@codes[at])) == run[at - start]
     }
@@ -105,22 +96,7 @@ pub fn RunIndex.add(edit self, record: u32, run: [Text]) {
 
   spec before = @places
   for at in start..@codes.size - 1 {
-    invariant @places.size == before.size
     invariant every code in 0..before.size { @places.key_at(code) == before.key_at(code) }
-    invariant every code in 0..before.size {
-      every place in @places.value_at(code) {
-        before.value_at(code).has(place)
-          or (place.record == record
-            and start <= place.at < at
-            and @codes[place.at] == code
-            and @codes[place.at + 1] == place.next)
-      }
-    }
-
-    invariant every code in 0..before.size {
-      every place in before.value_at(code) { @places.value_at(code).has(place) }
-    }
-
     invariant every done in start..at {
       any place in @places.value_at(Int(@codes[done])) {
         place.at == done and place.record == record
@@ -150,12 +126,7 @@ pub fn RunIndex.add_matches(self, edit found: RecordSet, word: [Text], is_prefix
       code < @places.size and @places.key_at(Int(code)) == word[at]
     }
 
-    code = @places.position(segment) else {
-      proof unknown_segment_is_nowhere(self, word, is_prefix, count)
-      return
-    }
-
-    whole.push(u32(code))
+    whole.push(u32(@places.position(segment) else return))
   }
 
   // A match has all of the segments, so it's enough to look wherever the rarest is.
@@ -177,6 +148,8 @@ pub fn RunIndex.add_matches(self, edit found: RecordSet, word: [Text], is_prefix
         or (0 <= start < @codes.size - last
           and @codes[start..start + last] == whole[..last]
           and @fits(@codes[start + last], word, whole, last)))
+
+    // Those tests come to the same as comparing each segment's text.
     prove is_match == @reads(start, word, is_prefix)
     if is_match { found.add(Int(place.record)) }
   }

@@ -147,6 +147,7 @@ fn WordIndex.add_listed(self, edit found: RecordSet, segment: Str, is_prefix: Bo
   }
 
   for at in first..@postings.size {
+    // What's been added is just what the postings so far list.
     invariant every record: Int {
       found.has(record)
         == ((old found).has(record)
