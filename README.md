@@ -13,6 +13,13 @@ Then, in another terminal, find the bowls, and those of them that aren't gold:
 
 In another client, choose the database `Default` and the record syntax SUTRS. There's no sign-in and no TLS. The file is read once, so restart the server after changing it. SIGTERM stops it.
 
+These were measured on a machine with 4 cores, for the catalogues of 500,000 records that two of the tests write. Longer records take more.
+
+| Catalogue | Start-up | Memory at the peak of start-up | Memory after it | A word that's in every record | The heaviest query tried |
+|-|-|-|-|-|-|
+| English (test/run.py) | 2.3 s | 330 MB | 250 MB | 2 ms | 0.6 s |
+| Chinese and Japanese, about 30 letters a record (test/unspaced.py) | 9 s | 860 MB | 780 MB | 10 ms | 2.5 s |
+
 ## The catalogue file
 It's UTF-8, with a JSON object on each line:
 
@@ -40,6 +47,8 @@ Versions 2 and 3, in BER with definite or indefinite lengths.
 Any other service, such as Scan, Sort or Delete, is a protocol error, which ends the session. A query or a record format that isn't supported gets a Bib-1 diagnostic, and the session goes on.
 
 A term matches a record that has all of its words in the chosen field, in any order, whatever their case and accents. A word is a run of letters and numerals.
+
+A search looks inside Chinese, Japanese, Korean, Thai, Lao, Khmer and Burmese text. There a word may begin and end on either side of any letter, which includes its marks, and the field's spaces don't count beside such a letter. So `北斎` and `葛飾北斎` each find both "葛飾北斎" and "葛飾 北斎", and `1831` finds "1831年". The characters have to stand together and in order, in one field, and punctuation still separates them: `瓷釉` doesn't find "瓷、釉". Numbers and other scripts are matched by whole words, so `12号` doesn't find "第112号". With right truncation, the last word may end anywhere.
 
 | Bib-1 attribute | Values |
 |-|-|
@@ -69,13 +78,15 @@ These follow the rules in NOTES.md. The proofs trust Stet's libraries, and say n
 2. **Sizes.** Proved: the agreed sizes are never larger than the client proposed, and they're the ones that the Init response is made from. No message is over the exceptional size, and only the answer to a Present of one record may be over the preferred size.
 3. **Batches.** Proved: a range that starts inside the named set gets that set's records from the position asked for, in order, unless its count is negative or its format isn't supported. The response stops early only when the next wouldn't fit, never before the first, and says to resume at the next. Only tested: how many records a Search asks for by its set bounds.
 4. **Large records.** Proved: a record is replaced by a diagnostic only if it wouldn't fit in that response by itself. It's 16 if a Present of just that record, with the same reference id, would send it, and otherwise 17.
-5. **Searches.** Proved: a term finds exactly the objects that have its words in its fields, a search saves exactly what AND, OR and AND-NOT make of those and the saved sets, and the hit count is the size of that set. A search fails only if its database, its set's name or its query is refused, a set that it uses is missing, there's no room for another set, or it's interrupted. Only tested: picking out a field's text and splitting it into words, reading a query and its attributes, and laying out a record's text.
+5. **Searches.** Proved: a term finds exactly the objects that have its words in its fields, a search saves exactly what AND, OR and AND-NOT make of those and the saved sets, and the hit count is the size of that set. A search fails only if its database, its set's name or its query is refused, a set that it uses is missing, there's no room for another set, or it's interrupted. Only tested: picking out a field's text and splitting it into words and letters, reading a query and its attributes, and laying out a record's text.
 6. **Result sets.** Proved: a session starts with none and never has more than 256. A request changes only the set that a Search names, and overwrites it only if the client allowed that. The compiler checks that answering a request uses no shared state. That each connection has a session of its own is only tested.
-7. **Other clients.** Proved: no index, range or conversion in src/ can panic. Still checked at run time: four assumptions that are written as `panic`, two counters, the depth of recursion, and each session's limits on memory and processor time. Any of those ends just that connection, or stops the server from starting. Only tested: serving one client while others send garbage, stall, stop reading, run heavy queries or take all the sessions they can.
+7. **Other clients.** Proved: no index, range or conversion in src/ can panic. Still checked at run time: five assumptions that are written as `panic`, two counters, the depth of recursion, and each session's limits on memory and processor time. Any of those ends just that connection, or stops the server from starting. Only tested: serving one client while others send garbage, stall, stop reading, run heavy queries or take all the sessions they can.
+8. **Text without spaces.** Proved: once a word and a field have been split into unspaced letters and the words between them, the word is found exactly where those stand side by side and in order in that field. Only tested: the splitting, which decides what's an unspaced letter, which marks go with it, and where spaces and punctuation separate.
+9. **Whole words.** Only tested: that every whole word of a field is still found, and that English, Hebrew, Arabic and Hindi aren't searched inside their words.
 
 The proofs begin at a request that has been decoded, and end at the values that a response is written from and its size in bytes. Reading requests and the bytes of responses are only tested, against a client with its own BER code. So are main's passing the loaded catalogue to each connection, the limits on a request, timeouts and shutdown.
 
-Generated sessions are compared with a plain model, and with the same catalogue after its confidential objects have moved, including objects that look alike. test/run.py runs the built server with 500,000 records and 100 clients, and test/crowding.py fills it from one address. It hasn't been tried with anyone else's Z39.50 client.
+Generated sessions are compared with a plain model, and with the same catalogue after its confidential objects have moved, including objects that look alike. Searches of unspaced text are compared with a model that reads a character at a time. test/run.py runs the built server with 500,000 records and 100 clients, test/unspaced.py with as many in Chinese and Japanese, and test/crowding.py fills it from one address. It hasn't been tried with anyone else's Z39.50 client.
 
 ## The source
 | In src/ | Job |
@@ -83,6 +94,7 @@ Generated sessions are compared with a plain model, and with the same catalogue 
 | main, talk | Options, and each connection's loop |
 | inventory, object | The file, and what of it is public |
 | catalogue, word_index, words | The records, and finding a term |
+| run_index | Finding a word of several unspaced letters. Its lemmas are in src/proofs/ |
 | record_set | A set of records, its size and its pages. Its lemmas are in src/proofs/ |
 | ber, request, rpn, response, diagnostic | The wire format |
 | agreement, session, query | Init, result sets and Boolean queries |

@@ -240,8 +240,8 @@ fn find_matches(collection: Catalogue, saved: ResultSets, search: Search) -> Rec
   }
 
   match search.query {
-    // The heaviest query takes about a second for each million records, so it runs on another
-    // thread while this one serves the other sessions.
+    // The heaviest query takes seconds in a large catalogue, so it runs on another thread while
+    // this one serves the other sessions.
     :valid(query) =>
       cores.compute(() => query.evaluate(collection, saved)) else fail Diagnostic(:interrupted)
     :refused(why) => fail why
