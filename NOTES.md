@@ -1,5 +1,11 @@
 # Notes
 
+## Open questions
+- Is `1750-25 BC` 1750 BC to 1725 BC, or to 25 BC? The ticket's rules allow both, so it has no span.
+  Where only one reading runs forwards, as in `3000-30 BC` or `1715-25 AD`, that one is taken.
+- Should a record be refused if its `Years` line repeats its confidential location, as with the year
+  1615 and a box called "1615"? It is, as it would be for its date, since rule 1 outranks rule 12.
+
 ## Rules that must always hold
 1. Nobody can learn a confidential location: not from a record, a hit count or the order of results.
    It influences no match, not even by one character.
@@ -13,6 +19,10 @@
    together in order, and nowhere else.
 9. Looking inside such text loses no match of a whole word. A term with no unspaced letter matches
    only whole words, or their beginnings if it's truncated, in a record that has none.
+10. A search by period finds exactly the objects whose years fit it, and never one with no span.
+11. A date that can't be read in full is never guessed at.
+12. A confidential location influences no span, and nothing that the server says as it starts, unless
+    the file is refused for giving that location away.
 
 ## Other rules
 - Every byte of a response counts toward a size, the reference id too. The standard counts only the
@@ -46,7 +56,19 @@
 - A request before Init, a second Init, or a service that the client didn't propose is a protocol
   error. Version 2 has no Close, but its clients are sent one too before they're disconnected.
 - A Search whose records are asked for in an unsupported form still succeeds and saves its set.
-- A date is text, so `1720` finds "c. 1720", but no search compares dates or looks inside a range.
+- A search with no relation is an equal one, so with use 30 or 31 and structure 4 it's by period.
+- A period search's attributes are checked before its term, so a truncated `Edo` gets 123. A term that
+  isn't UTF-8 gets 126, and one of an unsupported type 229, but always matches takes both.
+- Only a numeric term can be negative. The text `-475` isn't a period.
+- A year in the file can't be `null`, or be written as `14.0`.
+- A span of one year is shown as `Years: 1720 to 1720`.
+- A date that's only spaces counts as no date. If every date has a span, start-up doesn't mention them.
+- In a date, any of Unicode's spaces is a space, and U+2010 and U+2011 are hyphens. No space is needed
+  beside a number, as in `c1720` or `500BC`.
+- `20s` is AD 20 to 29. A number can't begin with 0 unless it has four digits, so `03-05` has no span.
+- A day has to exist, but any fourth year has a 29 February, since a date may be Julian. A range of two
+  days can run backwards within one year.
+- The first part of a range doesn't lend its era to the second, so `480 BC-450` ends in AD 450.
 - When the file is checked for a confidential location, case, accents and punctuation are ignored.
   In a script that has case, the location has to be whole words, so "Store" isn't in "Restored". In
   any other, such as Chinese or Arabic, it counts even in the middle of a word.
@@ -54,7 +76,8 @@
   vowel signs of Hindi or Thai have to match.
 - `Ⅷ` is the same word as `VIII`. A numeral such as `½` or `²` is a word by itself, so `1/2` doesn't
   find `½`.
-- A term with no letters or numerals gets diagnostic 125.
+- In a search of words, a term with no letters or numerals gets diagnostic 125, whatever else is wrong
+  with its attributes.
 - A bit string that's split into segments, or an integer of over 8 bytes, is a protocol error that
   ends the session, though BER allows both.
 - Authentication and other optional fields that the server doesn't use are ignored.
