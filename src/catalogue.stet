@@ -84,6 +84,7 @@ fn plain_text(object: Object) -> Text {
   var text = ""
   for field in Field.all {
     if not object.field(field).is_empty() { text.add("{field.label}: {object.field(field)}\n") }
+    if field is :date and object.years is some(years) { text.add("Years: {years.in_words()}\n") }
   }
 
   text

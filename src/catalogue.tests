@@ -1,3 +1,5 @@
+import ./span { Span }
+
 // With so few words, objects and terms often share one, and one is a prefix of another.
 type Word = tea | teapot | tin | ash
 
@@ -58,6 +60,13 @@ test "records are plain text, in order of title whatever its case and accents" {
     "Title: éwer\nMaterials: gold\n",
     "Title: Jug\nMaker: Ann\nDate: 1900\nMaterials: tin\nLocation: Hall\n",
   ]
+}
+
+test "a record shows its years where its date goes, even if it has no date" {
+  years = Span { first: -30, last: 14 }
+  coin = Object { title: "Coin", maker: "Mint", date: "", materials: "tin", location: "", years }
+  expect Catalogue.new([coin]).records
+    == ["Title: Coin\nMaker: Mint\nYears: 30 BC to 14\nMaterials: tin\n"]
 }
 
 test "a title has the same place in the order, however it's written" {

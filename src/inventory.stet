@@ -3,6 +3,7 @@
 import io
 import json { Json }
 import ./object { Field, Object }
+import ./span { Span }
 import ./words { pieces_of }
 
 // One line of the file.
@@ -10,19 +11,23 @@ type Entry {
   title: Text,
   maker: Text = "",
   date: Text = "",
+  earliest_year: Int? = none,
+  latest_year: Int? = none,
   materials: Text = "",
   location: Text = "",
   location_is_public: Bool = false,
 }
 
-Entry is Json
+Entry is Json { null_is_none = false }
 
 // None of these holds text from the file, so the log never shows a location.
 pub type Problem =
   | not_a_record
   | blank_title
+  | bad_years
   | control_character(Field)
   | names_its_location(Field)
+  | years_name_its_location
   | confidential_on_line(Int)
 
 pub data BadLine { line_number: Int, problem: Problem }
@@ -33,8 +38,10 @@ BadLine is Shown {
       :not_a_record =>
         "it isn't a JSON object with a title and only the fields that README.md lists"
       :blank_title => "its title is blank"
+      :bad_years => "its earliest_year and latest_year must both be given, in order, as whole numbers from -9999999 to 9999 other than 0"
       :control_character(field) => "its {field} has a line break or another control character"
       :names_its_location(field) => "its {field} gives away its confidential location"
+      :years_name_its_location => "its years give away its confidential location"
       :confidential_on_line(other) => "its location is public, but confidential on line {other}"
     }
 
@@ -60,6 +67,8 @@ spec fn Entry.is_shown_as(self, object: Object) -> Bool {
   object.title == @title
     and object.maker == @maker
     and object.date == @date
+    and object.years?.first == @earliest_year
+    and object.years?.last == @latest_year
     and object.materials == @materials
     and if @location_is_public { object.location == @location } else { object.location.size == 0 }
 }
@@ -84,8 +93,9 @@ pub fn parse(contents: [u8]) -> List<Object> uses nothing {
 
     line_number += 1
     if line.trim().is_empty() { continue }
-    entry = json.decode_strict<Entry>(line) catch _ {
-      fail BadLine { line_number, problem: :not_a_record }
+    entry = json.decode_strict<Entry>(line) catch why {
+      is_in_years = why.path is "earliest_year" | "latest_year"
+      fail BadLine { line_number, problem: if is_in_years { :bad_years } else { :not_a_record } }
     }
 
     if entry.problem() is some(problem) { fail BadLine { line_number, problem } }
@@ -103,8 +113,11 @@ pub fn parse(contents: [u8]) -> List<Object> uses nothing {
 
 fn Entry.public_part(self) -> Object {
   location: Str = if @location_is_public { @location } else { "" }
-  Object { title: @title, maker: @maker, date: @date, materials: @materials, location }
+  years = @years()
+  Object { title: @title, maker: @maker, date: @date, materials: @materials, location, years }
 }
+
+fn Entry.years(self) -> Span? { span.between(try @earliest_year, try @latest_year) }
 
 fn publish(entries: [Entry]) -> List<Object> {
   claim result.size == entries.size
@@ -151,6 +164,9 @@ fn Entry.secret_pieces(self) -> List<Text>? {
 fn Entry.problem(self) -> Problem? {
   if @title.is_blank() { return :blank_title }
   object = @public_part()
+  gives_a_year = @earliest_year is not none or @latest_year is not none
+  if gives_a_year and object.years is none { return :bad_years }
+
   secret = @secret_pieces()
   for field in Field.all {
     text = object.field(field)
@@ -160,6 +176,10 @@ fn Entry.problem(self) -> Problem? {
     if secret is some(pieces) and has_run(pieces_of(text), pieces) {
       return :names_its_location(field)
     }
+  }
+
+  if secret is some(pieces) and object.years is some(years) {
+    if has_run(pieces_of(years.in_words()), pieces) { return :years_name_its_location }
   }
 
   none

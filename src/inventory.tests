@@ -159,3 +159,35 @@ test "whatever the script, a file is refused if a record would show its confiden
   line = `{` + title + `"` + field.name + `":"` + text + `","location":"` + location + `"}`
   expect parse(line) fails BadLine { problem: :names_its_location(_), .. }
 }
+
+fn coin_with(years: Str) -> Text { `{"title":"Coin",` + years + "}" }
+
+test "a line may give its years, up to the limits" {
+  (first, last) = each((-30, 14), (1720, 1720), (-1, 1), (-9_999_999, 9999))
+  line = coin_with(`"earliest_year":` + "{first}" + `,"latest_year":` + "{last}")
+  expect parse(line)[0].years == Span { first, last }
+}
+
+test "a line is refused unless its years are both there, in order and within the limits" {
+  years = each(
+    `"earliest_year":-30`,
+    `"latest_year":14`,
+    `"earliest_year":15,"latest_year":14`,
+    `"earliest_year":0,"latest_year":14`,
+    `"earliest_year":-30,"latest_year":0`,
+    `"earliest_year":-10000000,"latest_year":14`,
+    `"earliest_year":-30,"latest_year":10000`,
+    `"earliest_year":-30,"latest_year":99999999999999999999`,
+    `"earliest_year":-30,"latest_year":14.0`,
+    `"earliest_year":true,"latest_year":14`,
+    `"earliest_year":null,"latest_year":null`,
+  )
+  expect parse("\n{coin_with(years)}") fails BadLine { line_number: 2, problem: :bad_years }
+}
+
+test "a record's years can't repeat its confidential location" {
+  years = `"earliest_year":1615,"latest_year":1868,"location":`
+  expect parse(coin_with(years + `"1868"`)) fails BadLine { problem: :years_name_its_location, .. }
+  expect parse(coin_with(years + `"Vault 1868"`)).size == 1
+  expect parse(coin_with(years + `"1868","location_is_public":true`)).size == 1
+}

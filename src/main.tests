@@ -623,3 +623,15 @@ test "a Search saves its set even if the records can't be sent in the form it as
     expect ask("a", present_request("s", 1, 3)).records().size == 3
   })
 }
+
+const coin = `{"title": "Coin", "date": "1900", "earliest_year": -30`
+
+test "a line with a bad latest year stops the server from starting" with scenarios {
+  latest = each("", "-31", "0", "10000", "14.5", `"14"`)
+  contents = coin + if latest.is_empty() { "}" } else { `, "latest_year": ` + latest + "}" }
+  scenarios.run(main, autostart: false, files: [("bad.jsonl", contents.bytes)], () => {
+    ended = run_command("--listen 127.0.0.1:8090 --catalogue bad.jsonl")
+    expect ended.exit_code == 1
+    expect ended.stderr.contains("line 1 of the catalogue: its earliest_year and latest_year must")
+  })
+}

@@ -1,4 +1,5 @@
 // What the public may know about a museum object.
+import ./span { Span }
 
 pub table Field | label: Str {
   title         | "Title"
@@ -9,7 +10,14 @@ pub table Field | label: Str {
 }
 
 // A field that isn't known is empty, and so is a location that's confidential.
-pub data Object { title: Text, maker: Text, date: Text, materials: Text, location: Text }
+pub data Object {
+  title: Text,
+  maker: Text,
+  date: Text,
+  materials: Text,
+  location: Text,
+  years: Span? = none,  // only if the file gives them
+}
 
 pub fn Object.field(self, field: Field) -> Str {
   match field {
