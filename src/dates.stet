@@ -5,7 +5,59 @@ import ./span { Span, between }
 
 pub fn read(date: Str) -> Span? {
   lower = date.lower_ascii()
-  part_of(tokens_of(lower)).span()
+  tokens = tokens_of(lower)
+  match tokens {
+    ["c" | "ca", ".", ..] => circa(try part_or_range(tokens[2..]))
+    ["c" | "ca" | "circa", ..] => circa(try part_or_range(tokens[1..]))
+    else => part_or_range(tokens)
+  }
+}
+
+// Adds five years on each side, and a year 0 isn't one of them.
+fn circa(span: Span) -> Span? {
+  first = span.first - if 1 <= span.first <= 5 { 6 } else { 5 }
+  last = span.last + if -5 <= span.last <= -1 { 6 } else { 5 }
+  between(first, last)
+}
+
+// A part may have hyphens of its own, so each hyphen is tried as the one that joins two parts.
+fn part_or_range(tokens: [Str]) -> Span? {
+  if part_of(tokens).span() is some(span) { return span }
+  for at, token in tokens {
+    if token is not "-" | "–" | "to" { continue }
+    if range(part_of(tokens[..at]), part_of(tokens[at + 1..])) is some(span) { return span }
+  }
+
+  none
+}
+
+fn range(first: Part, second: Part) -> Span? {
+  if first.is_day() and second.is_day() and first.tokens > second.tokens { return none }
+  start = try first.span_before(second)
+  as_written = until(start, second)
+  full_year = expanded_year(first, second) else return as_written
+  expanded = until(start, Part { tokens: [full_year], era: second.era })
+  if second.era is none { return expanded }
+
+  // With an era, the two digits are also a year by themselves, and "1750-25 BC" could end in
+  // either.
+  if expanded is none {
+    as_written
+  } else if as_written is none or as_written == expanded {
+    expanded
+  } else {
+    none
+  }
+}
+
+fn until(start: Span, end: Part) -> Span? { between(start.first, (try end.span()).last) }
+
+// Returns the "1725" of "1715-25".
+fn expanded_year(first: Part, second: Part) -> Text? {
+  [full] = first.tokens else return none
+  [short] = second.tokens else return none
+  if first.era is not none or full.size != 4 or short.size != 2 { return none }
+  full.first_bytes(2) + short
 }
 
 // Splits a date into numbers, words and single signs, without its spaces or its eras' full stops.
@@ -67,12 +119,21 @@ fn Part.span(self) -> Span? {
     [digits] => year(try number(digits), era)
     [digits, "年"] if @era is none => year(try number(digits), era)
     [digits, "s"] if @era is none => decade(try number(digits))
-    [digits, "-", month, "-", day] if @era is none and is_day(digits, month, day) =>
+    [digits, "-", month, "-", day] if @era is none and day_exists(digits, month, day) =>
       year(try number(digits), era)
     [.., "century"] => century(@tokens[..@tokens.size - 1], era)
     else => none
   }
 }
+
+// The first part of a range may leave out the second's era, or its word "century".
+fn Part.span_before(self, second: Part) -> Span? {
+  era = if @era is none and second.era == :bc { second.era } else { @era }
+  if Part { tokens: @tokens, era }.span() is some(span) { return span }
+  if second.tokens is [.., "century"] { century(@tokens, era else :ad) } else { none }
+}
+
+fn Part.is_day(self) -> Bool { @tokens is [_, "-", _, "-", _] }
 
 // The number of a year or a century, in either era.
 type Count = Int where 1 <= it <= 9_999_999
@@ -94,7 +155,7 @@ fn decade(first: Count) -> Span? {
   between(first, first + if first % 100 == 0 { 99 } else { 9 })
 }
 
-fn is_day(year_digits: Str, month: Str, day: Str) -> Bool {
+fn day_exists(year_digits: Str, month: Str, day: Str) -> Bool {
   days = match month {
     "01" | "03" | "05" | "07" | "08" | "10" | "12" => 31
     "04" | "06" | "09" | "11" => 30

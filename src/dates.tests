@@ -76,3 +76,127 @@ test "a date that's nearly in one of the forms has no span" {
   expect_no_spans(["1720-13-05", "1720-03-00", "1720-04-31", "1720-02-30", "1721-02-29"])
   expect_no_spans(["1720-3-05", "1720-03-5", "20-03-05", "05-03-1720", "1720-03-05 BC"])
 }
+
+test "a range runs from its first part's beginning to its second part's end" {
+  for date in ["1715-1725", "1715–1725", "1715 to 1725", " 1715 - 1725年", "1715 TO AD 1725"] {
+    expect_spans([(date, 1715, 1725)])
+  }
+
+  expect_spans([
+    ("1720-1720", 1720, 1720),
+    ("1720s-1730s", 1720, 1739),
+    ("1720s to 1750 AD", 1720, 1750),
+    ("18th century-1750", 1700, 1750),
+    ("30 BC to AD 14", -30, 14),
+    ("30 BC-14", -30, 14),
+    ("1720-03-05-1721-01-01", 1720, 1721),
+    ("1720-03-05 to 1720-03-06", 1720, 1720),
+    ("9999999 BC-9999", -9_999_999, 9999),
+  ])
+}
+
+test "the first part may leave out the second's century or era" {
+  expect_spans([
+    ("17th-18th century", 1600, 1799),
+    ("late 17th-mid-18th century", 1667, 1766),
+    ("late-17th-early-18th century", 1667, 1732),
+    ("480-450 B.C.", -480, -450),
+    ("5th-4th century BC", -499, -300),
+    ("5th century-350 BC", -499, -350),
+    ("450-4th century BC", -450, -300),
+    ("1st BC to 1st century AD", -99, 99),
+    ("50-79 CE", 50, 79),
+  ])
+  expect_no_spans(["17th-1750", "17th century-18th", "early-mid 18th century", "480s-450 BC"])
+}
+
+test "two digits replace the last two of a bare year of four" {
+  expect_spans([("1715-25", 1715, 1725), ("1701–02", 1701, 1702), ("1715 to 15", 1715, 1715)])
+  expect_spans([("1715-25 AD", 1715, 1725), ("1750-05 BC", -1750, -1705), ("15-25", 15, 25)])
+  expect_spans([("3000-30 BC", -3000, -30), ("1750 BC-25 BC", -1750, -25)])
+  expect_no_spans(["1798-02", "1715-5", "1715-725", "715-25", "AD 1715-25", "1710s-25", "1715-2a"])
+  expect_no_spans(["1750-25 BC", "0001-00"])
+}
+
+test "a range that runs backwards, or isn't two parts, has no span" {
+  expect_no_spans(["1750-1700", "450-480 BC", "AD 14-30 BC", "late 18th-mid 18th century"])
+  expect_no_spans(["1720-03-05 to 1720-03-04", "1720-10-01 to 1720-09-30"])
+  expect_no_spans(["1700-", "to 1700", "1700--1750", "1700-1725-1750", "1700/1750", "1700—1750"])
+  expect_no_spans(["1700 or 1750", "17th-18th centuries", "18th-century", "1700-Edo", "-"])
+}
+
+test "circa adds five years on each side, and there's no year 0" {
+  for date in ["c. 1722", "c1722", "CA. 1722", "ca 1722", "Circa 1722"] {
+    expect_spans([(date, 1717, 1727)])
+  }
+
+  expect_spans([("c. 1715-25", 1710, 1730), ("c. early 18th century", 1695, 1737)])
+  expect_spans([("c. A.D. 79", 74, 84), ("c. 500 BC", -505, -495), ("c. 9994", 9989, 9999)])
+  expect_spans([("c. 6", 1, 11), ("c. 5", -1, 10), ("c. 1", -5, 6)])
+  expect_spans([("c. 6 BC", -11, -1), ("c. 5 BC", -10, 1), ("c. 1 BC", -6, 5)])
+  expect_no_spans(["c.", "c. c. 1722", "circa. 1722", "1722 c.", "1700-c. 1750", "c. 1750-1745"])
+  expect_no_spans(["c. 9995", "c. 9999995 BC"])
+}
+
+type Third = early | mid | late
+type Nth = Int where 1 <= it <= 20
+type Digits = Int where 1 <= it <= 2100
+
+// A part of a date, which is spelled out and given its years from the ticket's table.
+type Form = ad(Digits) | bc(Digits) | day(Digits) | century(Nth, Third?, is_bc: Bool)
+
+fn Form.spell(self) -> Text {
+  match self {
+    :ad(count) => "{count} A.D."
+    :bc(count) => "{count} BC"
+    :day(count) => "{count.zero_pad(4)}-03-05"
+    :century(nth, third, is_bc) => {
+      start = if third is some(name) { "{name}-" } else { "" }
+      suffix = ["1st", "2nd", "3rd"].get(nth - 1) else "{nth}th"
+      "{start}{suffix} century {if is_bc { "BCE" } else { "CE" }}"
+    }
+  }
+}
+
+fn Form.years(self) -> List<Int> {
+  match self {
+    :ad(count) | :day(count) => [count]
+    :bc(count) => [-count]
+    :century(nth, third, is_bc) => {
+      hundred = List.filled_by(100, at => 100 * (nth - 1) + at)
+      all = if is_bc { hundred.reversed().map(count => -count) } else { hundred }
+      thirds = [all[..33], all[33..67], all[67..]]
+      (if third is some(name) { thirds[Int(name)] } else { all[..] }).filter(year => year != 0)
+    }
+  }
+}
+
+test "any two parts make the range that counting along the years gives" (
+  first: Form,
+  second: Form,
+  is_circa: Bool,
+) {
+  date =
+    "{if is_circa { "c. " } else { "" }}{first.spell()}{each("-", "–", " to ")}{second.spell()}"
+  all = List.filled_by(4400, at => at - 2200).filter(year => year != 0)
+  from = all.find(first.years()[0]) else panic("it's among them")
+  to = all.find(second.years().reversed()[0]) else panic("it's among them")
+  more = if is_circa { 5 } else { 0 }
+
+  // A day has no era of its own, so it would take the second part's.
+  if from > to or (first is :day(_) and all[to] < 0) {
+    expect_no_spans([date])
+  } else {
+    expect_spans([(date, all[from - more], all[to + more])])
+  }
+}
+
+test "a date with anything else in it has no span" (form: Form, other: Char, at: u8) {
+  date = form.spell()
+  cut = Int(at) % (date.size + 1)
+  if not other.is_space() and other is not '\0'..='\u{7f}' | '–' | '\u{2010}' | '\u{2011}' | '年' {
+    expect_no_spans(["{date[..cut]}{other}{date[cut..]}"])
+  }
+
+  expect_no_spans(["{date[..cut]}{each("?", ",", "x", "/")}{date[cut..]}"])
+}
