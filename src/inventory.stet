@@ -49,7 +49,21 @@ BadLine is Shown {
   }
 }
 
-pub fn load(file: Path) -> List<Object> uses files.read {
+// The file's objects in its own order, and the line that each is on.
+pub data Inventory { objects: List<Object>, line_numbers: List<Int> }
+  where objects.size == line_numbers.size
+
+// The lines of the objects that have a date but no span.
+pub fn Inventory.lines_without_span(self) -> List<Int> {
+  var lines = List<Int>()
+  for at, object in @objects {
+    if not object.date.is_blank() and object.span() is none { lines.push(@line_numbers[at]) }
+  }
+
+  lines
+}
+
+pub fn load(file: Path) -> Inventory uses files.read {
   // The file's contents go to `parse` and nowhere else, not even to the log.
   claim if succeeds {
     any io.read(from, _) returned contents { from == file and result == parse(contents) }
@@ -62,6 +76,16 @@ spec fn without_blanks(lines: [[u8]]) -> [[u8]] { lines.filter(line => line.trim
 
 spec fn record_lines(contents: [u8]) -> [[u8]] { without_blanks(contents.parts('\n')) }
 
+spec fn numbers_without_blanks(lines: [[u8]], count: Int) -> [Int] {
+  require 0 <= count <= lines.size
+
+  range_list(1, count + 1).filter(number => lines[number - 1].trim().size > 0)
+}
+
+spec fn record_line_numbers(contents: [u8]) -> [Int] {
+  numbers_without_blanks(contents.parts('\n'), contents.parts('\n').size)
+}
+
 // The object has all of the entry's fields, except for a location that isn't marked as public.
 spec fn Entry.is_shown_as(self, object: Object) -> Bool {
   object.title == @title
@@ -73,13 +97,16 @@ spec fn Entry.is_shown_as(self, object: Object) -> Bool {
     and if @location_is_public { object.location == @location } else { object.location.size == 0 }
 }
 
-pub fn parse(contents: [u8]) -> List<Object> uses nothing {
+pub fn parse(contents: [u8]) -> Inventory uses nothing {
   // Each line gives one object, whatever is on the others.
   claim if succeeds {
-    result.size == record_lines(contents).size and every at, line in record_lines(contents) {
-      json.decode_strict<Entry>(line) returns entry and entry.is_shown_as(result[at])
-    }
+    result.objects.size == record_lines(contents).size
+      and every at, line in record_lines(contents) {
+        json.decode_strict<Entry>(line) returns entry and entry.is_shown_as(result.objects[at])
+      }
   }
+
+  claim if succeeds { result.line_numbers == record_line_numbers(contents) }
 
   var entries = List<Entry>(), line_numbers = List<Int>(), line_number = 0
   for line in contents.split('\n') {
@@ -87,6 +114,7 @@ pub fn parse(contents: [u8]) -> List<Object> uses nothing {
 
     invariant line_number <= lines.size and _rest.remaining() == lines[line_number..]
     invariant entries.size == without_blanks(lines[..line_number]).size
+    invariant line_numbers == numbers_without_blanks(lines, line_number)
     invariant every at, done in without_blanks(lines[..line_number]) {
       json.decode_strict<Entry>(done) returns entry and entry == entries[at]
     }
@@ -108,7 +136,7 @@ pub fn parse(contents: [u8]) -> List<Object> uses nothing {
     fail BadLine { line_number: line_numbers[public], problem }
   }
 
-  publish(entries)
+  Inventory { objects: publish(entries), line_numbers }
 }
 
 fn Entry.public_part(self) -> Object {
@@ -152,7 +180,10 @@ pub proof fn moving_confidential_objects_changes_nothing(a: [u8], b: [u8]) {
         or (not entry.location_is_public and entry == Entry { ..other, location: entry.location }))
   }
 
-  claim if parse(a) returns first and parse(b) returns second { first == second }
+  claim if parse(a) returns first and parse(b) returns second {
+    first.objects == second.objects
+      and if record_line_numbers(a) == record_line_numbers(b) { first == second }
+  }
 }
 
 // The location's pieces, or none if it's public or isn't recorded.

@@ -9,7 +9,7 @@ test "a location is confidential unless it's marked public" {
       `{"title":"Ring","location":"Vault 4"}`,
       `{"title":"Ring"}`,
     ].join("\r\n")
-  )
+  ).objects
   ring = Object { title: "Ring", maker: "", date: "", materials: "", location: "" }
   jug = Object { title: "Jug", maker: "Ann", date: "1900", materials: "tin", location: "Hall" }
   expect objects == [jug, ring, ring, ring]
@@ -26,7 +26,7 @@ test "a line that isn't a record is refused" {
   expect parse("\n{line}") fails BadLine { line_number: 2, problem: :not_a_record }
 }
 
-expect parse("").is_empty()
+expect parse("").objects.is_empty()
 expect parse(`{"title":" "}`) fails BadLine { problem: :blank_title, .. }
 expect parse(`{"title":"A","date":"1\nB"}`) fails BadLine { problem: :control_character(:date), .. }
 
@@ -36,7 +36,7 @@ test "a record can't name its own confidential location in another field" {
     ..,
   }
 
-  expect parse(`{"title":"Vault boss, 3 parts","location":"Vault 3"}`).size == 1
+  expect parse(`{"title":"Vault boss, 3 parts","location":"Vault 3"}`).objects.size == 1
 }
 
 test "nor can it in a language that puts no spaces around the location" {
@@ -51,10 +51,10 @@ test "nor can it in a language that puts no spaces around the location" {
 }
 
 test "a location that's only part of a longer word or number isn't given away" {
-  expect parse(`{"title":"Restored bowl","location":"Store"}`).size == 1
-  expect parse(`{"title":"Ring","date":"1830","location":"3"}`).size == 1
-  expect parse(`{"title":"茶碗","date":"昭和30年","location":"3"}`).size == 1
-  expect parse(`{"title":"三彩碗","location":"三号库房"}`).size == 1
+  expect parse(`{"title":"Restored bowl","location":"Store"}`).objects.size == 1
+  expect parse(`{"title":"Ring","date":"1830","location":"3"}`).objects.size == 1
+  expect parse(`{"title":"茶碗","date":"昭和30年","location":"3"}`).objects.size == 1
+  expect parse(`{"title":"三彩碗","location":"三号库房"}`).objects.size == 1
 }
 
 test "every public field is checked, for the location and for control characters" {
@@ -65,7 +65,7 @@ test "every public field is checked, for the location and for control characters
     expect parse(line + control + `"}`) fails BadLine { problem: :control_character(_), .. }
   }
 
-  expect parse(line + `~ \u00a0"}`)[0].field(field) == "~ \u{a0}"
+  expect parse(line + `~ \u00a0"}`).objects[0].field(field) == "~ \u{a0}"
 }
 
 // Unicode's own categories say what's a control character or a separator of lines, and it has
@@ -86,7 +86,7 @@ test "no field that's published can have any line break, and it may have any oth
     }
   }
 
-  expect parse(start + escapes + `"}`)[0].field(field) == "a{others}"
+  expect parse(start + escapes + `"}`).objects[0].field(field) == "a{others}"
 }
 
 test "a location can't be both public and confidential" {
@@ -113,7 +113,7 @@ test "a numeral of any kind is part of a location" {
   }
 
   public = `{"title":"Jug","location":"Room Ⅳ","location_is_public":true}`
-  expect parse(public + "\n" + `{"title":"Ring","location":"Room Ⅲ"}`).size == 2
+  expect parse(public + "\n" + `{"title":"Ring","location":"Room Ⅲ"}`).objects.size == 2
 }
 
 // Text in these scripts may run straight into a location, with no space or punctuation.
@@ -165,7 +165,7 @@ fn coin_with(years: Str) -> Text { `{"title":"Coin",` + years + "}" }
 test "a line may give its years, up to the limits" {
   (first, last) = each((-30, 14), (1720, 1720), (-1, 1), (-9_999_999, 9999))
   line = coin_with(`"earliest_year":` + "{first}" + `,"latest_year":` + "{last}")
-  expect parse(line)[0].years == Span { first, last }
+  expect parse(line).objects[0].years == Span { first, last }
 }
 
 test "a line is refused unless its years are both there, in order and within the limits" {
@@ -188,6 +188,19 @@ test "a line is refused unless its years are both there, in order and within the
 test "a record's years can't repeat its confidential location" {
   years = `"earliest_year":1615,"latest_year":1868,"location":`
   expect parse(coin_with(years + `"1868"`)) fails BadLine { problem: :years_name_its_location, .. }
-  expect parse(coin_with(years + `"Vault 1868"`)).size == 1
-  expect parse(coin_with(years + `"1868","location_is_public":true`)).size == 1
+  expect parse(coin_with(years + `"Vault 1868"`)).objects.size == 1
+  expect parse(coin_with(years + `"1868","location_is_public":true`)).objects.size == 1
+}
+
+test "an object is listed by its line if it has a date, and neither that nor its years give a span" {
+  lines = [
+    coin_with(`"date":"1720"`),
+    coin_with(`"date":"Edo"`),
+    "",
+    coin_with(`"date":"Edo","earliest_year":1615,"latest_year":1868`),
+    coin_with(`"location":"1720"`),
+    coin_with(`"date":" "`),
+    coin_with(`"date":"?","location":"1720"`),
+  ]
+  expect parse(lines.join("\n")).lines_without_span() == [2, 7]
 }

@@ -20,7 +20,9 @@ data Options is cli.Cli {
 // The exit code is 2 for a bad option, and 1 for any other failure.
 fn main() {
   Options { listen: address, catalogue: file } = cli.read<Options>("catalogue-server")
-  collection = Catalogue.new(inventory.load(file.path()))
+  var loaded = inventory.load(file.path())
+  report_missing_spans(loaded.lines_without_span())
+  collection = Catalogue.new(take loaded.objects)
   Log.line("loaded {collection.records.size} records")
   has_listened = listener.serve(
     address.host,
@@ -31,4 +33,20 @@ fn main() {
     talk.send_goodbye,
   )
   if not has_listened { tasks.quit(1) }
+}
+
+fn report_missing_spans(lines: [Int]) {
+  if lines.is_empty() { return }
+  var message: LogLine = if lines.size == 1 {
+    "1 object has a date but no span, on line"
+  } else {
+    "{lines.size} objects have a date but no span, on lines"
+  }
+
+  for at, line in lines.first_items(20) {
+    message.add(if at == 0 { " {line}" } else { ", {line}" })
+  }
+
+  if lines.size > 20 { message.add(" and others") }
+  Log.line(message)
 }

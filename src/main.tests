@@ -635,3 +635,56 @@ test "a line with a bad latest year stops the server from starting" with scenari
     expect ended.stderr.contains("line 1 of the catalogue: its earliest_year and latest_year must")
   })
 }
+
+// The date of each of the bowls A to M, and its other fields.
+const bowl_fields: List<Text> = [
+  `,"date":"1720"`,
+  `,"date":"c. 1722"`,
+  `,"date":"1715–25"`,
+  `,"date":"1720s"`,
+  `,"date":"Early 18th century"`,
+  `,"date":"late 17th-mid-18th century"`,
+  `,"date":"Edo period","earliest_year":1615,"latest_year":1868,"materials":"lacquer"`,
+  `,"date":"1720, restored 1890"`,
+  `,"location":"Vault 1720"`,
+  `,"date":"480-450 B.C."`,
+  `,"date":"30 BC to AD 14"`,
+  `,"date":"1831年"`,
+  `,"date":"1798-02"`,
+]
+
+fn with_bowls(scenario: fn()) {
+  var file = ""
+  for at, letter in "ABCDEFGHIJKLM".char_list() {
+    file.add(`{"title":"Bowl ` + "{letter}" + `"` + bowl_fields[at] + "}\n")
+  }
+
+  with_catalogue(file, () => {
+    _ = ask("a", init_request())
+    scenario()
+  })
+}
+
+fn logged_about_spans() -> List<Text> {
+  scenarios.server_log(0).filter(line => line.contains("span"))
+}
+
+test "start-up says which objects have a date but no span" with scenarios {
+  with_bowls(() => {
+    expect logged_about_spans() == ["2 objects have a date but no span, on lines 8, 13"]
+  })
+}
+
+test "start-up counts them all, and lists the first 20" with scenarios {
+  first_20 = List.filled_by(20, at => "{at + 2}").join(", ")
+  (count, expected) = each(
+    (0, List<Text>()),
+    (1, ["1 object has a date but no span, on line 2"]),
+    (20, ["20 objects have a date but no span, on lines {first_20}"]),
+    (21, ["21 objects have a date but no span, on lines {first_20} and others"]),
+  )
+  with_catalogue("\n" + (`{"title":"Bowl","date":"Edo"}` + "\n").repeat(count), () => {
+    _ = ask("a", init_request())
+    expect logged_about_spans() == expected
+  })
+}

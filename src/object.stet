@@ -1,4 +1,5 @@
 // What the public may know about a museum object.
+import ./dates
 import ./span { Span }
 
 pub table Field | label: Str {
@@ -28,3 +29,6 @@ pub fn Object.field(self, field: Field) -> Str {
     :location => @location
   }
 }
+
+// The years that a search by period goes by.
+pub fn Object.span(self) -> Span? { @years else dates.read(@date) }

@@ -47,7 +47,7 @@ fn catalogue_of(things: [Thing]) -> Catalogue {
     file.add(`","location_is_public":` + "{thing.is_public}}\n")
   }
 
-  Catalogue.new(inventory.parse(file))
+  Catalogue.new(inventory.parse(file).objects)
 }
 
 fn new_session(size: MessageSize, extra_for_one: Size = 0) -> Session {
@@ -156,8 +156,8 @@ test "objects that look alike give the same responses, whether they're kept toge
   first_file = twins.map(twin => twin_line(twin.title, twin.before))
   by_shelf = twins.sorted_by(twin => twin.after.map(word => Int(word)) else -1)
   second_file = by_shelf.map(twin => twin_line(twin.title, twin.after))
-  before = Catalogue.new(inventory.parse(first_file.join("\n")))
-  after = Catalogue.new(inventory.parse(second_file.join("\n")))
+  before = Catalogue.new(inventory.parse(first_file.join("\n")).objects)
+  after = Catalogue.new(inventory.parse(second_file.join("\n")).objects)
 
   var first = new_session(size), second = new_session(size)
   for word in Word.all {
@@ -189,7 +189,7 @@ test "resuming after a Search gives each match once, and a diagnostic says what 
     if is_match { matches.push("Title: {title}\n") }
   }
 
-  collection = Catalogue.new(inventory.parse(file))
+  collection = Catalogue.new(inventory.parse(file).objects)
   id = element(0x82, "i".repeat(id_size))
   var session = new_session(size, extra_for_one), roomy = new_session(1 << 20)
   search = search_request("s", term("pot"), SearchOptions { bounds: (9999, 9999, 0), extra: id })
@@ -217,7 +217,7 @@ test "resuming after a Search gives each match once, and a diagnostic says what 
 
 // The records are as small as can be, so this is where cutting the count down could lose one.
 test "a Present of small records stops only when one more wouldn't fit" {
-  collection = Catalogue.new(inventory.parse((`{"title":"a"}` + "\n").repeat(200)))
+  collection = Catalogue.new(inventory.parse((`{"title":"a"}` + "\n").repeat(200)).objects)
   var roomy = new_session(1 << 20)
   search = search_request("s", term("a"))
   _ = roomy.ask(collection, search)
