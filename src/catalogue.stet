@@ -1,17 +1,19 @@
 // The records that clients search and fetch. They never change while the server runs.
 import ./object { Field, Object }
 import ./record_set { RecordSet }
+import ./span { Relation, Span }
 import ./word_index { WordIndex }
 import ./words { fold, runs_of }
 
 // This is the name that most clients use unless they're told another.
 pub const database_name = "Default"
 
-// A record is known by its position in `records`. There's an index for each Field, in order.
-// `objects` has the one that each record came from, for the claims to go by.
+// A record is known by its position in `records` and `spans`. There's an index for each Field, in
+// order. `objects` has the one that each record came from, for the claims to go by.
 pub type Catalogue {
   pub readonly records: List<Text>,
   indexes: List<WordIndex>,
+  spans: List<Span?>,
   objects: ProofOnly<List<Object>>,
 }
   claim @indexes.size == Field.all.size
@@ -30,6 +32,8 @@ pub fn Catalogue.new(take objects: List<Object>) -> Catalogue {
       and every record, object in result.objects { runs[record] == runs_of(object.field(field)) }
   }
 
+  claim result.spans.size == objects.size
+  claim every record, object in result.objects { result.spans[record] == object.span() }
   claim every later in 1..objects.size {
     order_key(result.objects[later - 1]) <= order_key(result.objects[later])
   }
@@ -49,6 +53,7 @@ pub fn Catalogue.new(take objects: List<Object>) -> Catalogue {
   Catalogue {
     records: sorted.map(row => copy row.1),
     indexes,
+    spans: sorted.map(row => row.2.span()),
     objects: proof_only(sorted.map(row => row.2)),
   }
 }
@@ -130,6 +135,27 @@ pub fn Catalogue.find(self, term: Term) -> RecordSet {
     }
 
     if at == 0 { found = with_word } else { found.retain_all(with_word) }
+  }
+
+  found
+}
+
+// What a search by period means, for one record.
+pub spec fn Catalogue.is_dated(self, record: Int, relation: Relation, period: Span) -> Bool {
+  0 <= record < @spans.size and @spans[record] is some(span) and span.relates(relation, period)
+}
+
+// Comparing every span takes a few milliseconds for 500,000 records, so there's no index.
+pub fn Catalogue.find_dated(self, relation: Relation, period: Span) -> RecordSet {
+  claim every record: Int { result.has(record) == @is_dated(record, relation, period) }
+
+  var found = RecordSet.new()
+  for at, years in @spans {
+    invariant every record: Int {
+      found.has(record) == (record < at and @is_dated(record, relation, period))
+    }
+
+    if years is some(span) and span.fits(relation, period) { found.add(at) }
   }
 
   found

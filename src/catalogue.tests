@@ -1,4 +1,4 @@
-import ./span { Span }
+import ./span { Relation, Span }
 
 // With so few words, objects and terms often share one, and one is a prefix of another.
 type Word = tea | teapot | tin | ash
@@ -216,5 +216,44 @@ test "looking inside a field loses none of its whole words, nor any beginning of
       term = Term { ..whole, words: [words.segments_of(beginning)], is_truncated: true }
       expect catalogue.find(term).count() == 1
     }
+  }
+}
+
+fn dated(title: Str, date: Str, years: Span? = none) -> Object {
+  Object { title, maker: "", date, materials: "", location: "", years }
+}
+
+test "a record keeps its own span when it's sorted, and its years outrank its date" {
+  catalogue = Catalogue.new([
+    dated("d", "1720"),
+    dated("c", "1720", Span { first: 1800, last: 1800 }),
+    dated("b", "1720?"),
+    dated("a", "", Span { first: 1700, last: 1720 }),
+  ])
+  expect catalogue.find_dated(:equal, Span { first: 1720, last: 1720 }).page(0, 9) == [0, 3]
+  expect catalogue.find_dated(:within, span.all_years).page(0, 9) == [0, 2, 3]
+}
+
+test "each relation finds what going through the years one by one would" {
+  years: List<Int> = [-3, -2, -1, 1, 2, 3]
+  spans = years.flat_map(first => years.filter_map(last => span.between(first, last)))
+  objects = List.filled_by(spans.size, at => dated(at.zero_pad(2), "", spans[at]))
+  catalogue = Catalogue.new(objects + [dated("none", ""), dated("unread", "Edo")])
+  relation = each(Relation.all)
+  for period in spans {
+    asked = years.filter(year => period.first <= year <= period.last)
+    expected = List.filled_by(spans.size, at => at).filter(at => {
+      own = years.filter(year => spans[at].first <= year <= spans[at].last)
+      match relation {
+        :less => own.any(year => asked.all(other => year < other))
+        :less_or_equal => own.any(year => asked.any(other => year <= other))
+        :equal => own.any(year => asked.has(year))
+        :greater_or_equal => own.any(year => asked.any(other => year >= other))
+        :greater => own.any(year => asked.all(other => year > other))
+        :within => own.all(year => asked.has(year))
+      }
+    })
+
+    expect catalogue.find_dated(relation, period).page(0, 99) == expected
   }
 }

@@ -2,10 +2,15 @@
 import ./catalogue { Catalogue, Term }
 import ./diagnostic { Diagnostic }
 import ./record_set { RecordSet }
+import ./span { Relation, Span }
 
 pub type Operator = both | either | first_only  // AND, OR and AND-NOT
 
-pub type Query = term(Term) | result_set(name: List<u8>) | combined(Operator, Query, Query)
+pub type Query =
+  | term(Term)
+  | period(Relation, Span)
+  | result_set(name: List<u8>)
+  | combined(Operator, Query, Query)
 
 pub type ResultSets = Map<List<u8>, RecordSet>
 
@@ -13,6 +18,7 @@ pub type ResultSets = Map<List<u8>, RecordSet>
 pub spec fn Query.describes(self, record: Int, collection: Catalogue, saved: ResultSets) -> Bool {
   match self {
     :term(term) => collection.matches(record, term)
+    :period(relation, period) => collection.is_dated(record, relation, period)
     :result_set(name) => saved.get(name) is some(set) and set.has(record)
     :combined(operator, left, right) => {
       in_left = left.describes(record, collection, saved)
@@ -28,7 +34,7 @@ pub spec fn Query.describes(self, record: Int, collection: Catalogue, saved: Res
 
 pub spec fn Query.names_only(self, saved: ResultSets) -> Bool {
   match self {
-    :term(_) => true
+    :term(_) | :period(_, _) => true
     :result_set(name) => saved.has(name)
     :combined(_, left, right) => left.names_only(saved) and right.names_only(saved)
   }
@@ -43,6 +49,7 @@ pub fn Query.evaluate(self, collection: Catalogue, saved: ResultSets) -> RecordS
 
   match self {
     :term(term) => collection.find(term)
+    :period(relation, period) => collection.find_dated(relation, period)
     :result_set(name) => saved.get(name) else fail Diagnostic(:no_such_result_set, name)
     :combined(operator, left, right) => {
       var found = left.evaluate(collection, saved)
