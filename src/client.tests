@@ -36,10 +36,18 @@ pub fn type_1(structure: [u8]) -> List<u8> { element(0xa1, element(0x06, bib1) +
 
 // Each attribute is a type and a value.
 pub fn term(text: [u8], attributes: [(Int, Int)] = []) -> List<u8> {
+  any_term(element(0x9f2d, text), attributes)
+}
+
+pub fn numeric_term(value: Int, attributes: [(Int, Int)]) -> List<u8> {
+  any_term(number(0x9f8157, value), attributes)
+}
+
+pub fn any_term(encoded: [u8], attributes: [(Int, Int)]) -> List<u8> {
   list = attributes.flat_map(
     ((kind, value)) => element(0x30, number(0x9f78, kind) + number(0x9f79, value))
   )
-  element(0xa0, element(0xbf66, element(0xbf2c, list) + element(0x9f2d, text)))
+  element(0xa0, element(0xbf66, element(0xbf2c, list) + encoded))
 }
 
 pub fn result_set(name: [u8]) -> List<u8> { element(0xa0, element(0x9f1f, name)) }

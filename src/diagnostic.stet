@@ -25,7 +25,9 @@ pub table Condition             | code: u8 {
   unsupported_attribute_set     | 121
   unsupported_completeness      | 122
   repeated_attribute            | 123
+  truncated_period              | 123
   malformed_term                | 125
+  not_a_period                  | 126
   illegal_name                  | 128
   unsupported_term_type         | 229
   no_such_database              | 235

@@ -2,8 +2,8 @@
 import tasks
 import server/scenarios { checkpoint, run_command, send_sigterm, wait, write_bytes }
 import ./client {
-  Node, SearchOptions, close_request, combine, element, hex, init_request, present_request,
-  result_set, search_request, term,
+  Node, SearchOptions, close_request, combine, element, hex, init_request, numeric_term,
+  present_request, result_set, search_request, term,
 }
 
 const sample: [u8] = embed "../examples/objects.jsonl"
@@ -686,5 +686,98 @@ test "start-up counts them all, and lists the first 20" with scenarios {
   with_catalogue("\n" + (`{"title":"Bowl","date":"Edo"}` + "\n").repeat(count), () => {
     _ = ask("a", init_request())
     expect logged_about_spans() == expected
+  })
+}
+
+fn period(relation: Int, text: Str) -> List<u8> { term(text, [(1, 30), (2, relation)]) }
+
+const equal_to_year: List<(Int, Int)> = [(1, 30), (2, 3), (4, 4)]
+
+fn equal(text: Str) -> List<u8> { term(text, equal_to_year) }
+
+fn records_found(structure: [u8], name: Str = "default") -> List<Text> {
+  reply = ask("a", search_request(name, structure, SearchOptions { bounds: (99, 99, 0) }))
+  expect reply.hits() == reply.records().size
+  reply.records()
+}
+
+// Returns the letters of the bowls that are found.
+fn bowls(structure: [u8], name: Str = "default") -> Text {
+  records_found(structure, name).map(text => text.trim_prefix("Title: Bowl ")[..1]).join("")
+}
+
+test "equal with the structure of a year finds the objects that may date from it" with scenarios {
+  with_bowls(() => {
+    expect bowls(equal("1720")) == "ABCDEFG"
+    expect bowls(equal("1728")) == "DEFG"
+    expect bowls(term("1720", [(1, 30), (2, 3)])) == "AH"
+  })
+}
+
+test "a search can ask for what's before or after a period" with scenarios {
+  with_bowls(() => {
+    expect bowls(combine(0, period(4, "1730"), period(2, "1750"))) == "EFG"
+    expect bowls(equal("1730 to 1750")) == "EFG"
+    expect bowls(period(1, "1700")) == "FGJK"
+    expect bowls(term("18th century", [(1, 30), (2, 5), (4, 1)])) == "GL"
+  })
+}
+
+test "what's within a period can be saved and combined" with scenarios {
+  with_bowls(() => {
+    expect bowls(period(104, "18th century"), "a") == "ABCDE"
+    expect bowls(combine(2, result_set("a"), period(104, "1715-1725"))) == "BDE"
+  })
+}
+
+test "a period may be BC, or circa" with scenarios {
+  with_bowls(() => {
+    expect bowls(numeric_term(-475, equal_to_year)) == "J"
+    expect bowls(period(104, "5th century BC")) == "J"
+    expect bowls(equal("late 5th century BC")) == ""
+    expect bowls(equal("c. 19")) == "K"
+    expect bowls(equal("c. 20")) == ""
+  })
+}
+
+test "always matches tells the objects that have a span from those that don't" with scenarios {
+  with_bowls(() => {
+    expect bowls(period(103, "")) == "ABCDEFGJKL"
+    expect bowls(combine(2, term("bowl", [(1, 4)]), period(103, ""))) == "HIM"
+  })
+}
+
+test "a search by period that can't be served gets a diagnostic, and the session goes on"
+    with scenarios {
+  with_bowls(() => {
+    for (structure, code) in [
+      (equal("Edo"), 126),
+      (period(1, "0"), 126),
+      (period(104, "1750-1700"), 126),
+      (term("1720", [(1, 30), (2, 1), (5, 1)]), 123),
+      (term("1720", [(1, 4), (2, 1)]), 117),
+      (term("1720", [(2, 1)]), 117),
+      (period(6, "1720"), 117),
+    ] {
+      expect ask("a", search_request("s", structure)).refusal() == code
+      expect bowls(equal("1831")) == "GL"
+    }
+  })
+}
+
+test "a record shows only the years that the file gives, and they aren't words" with scenarios {
+  with_bowls(() => {
+    expect records_found(term("lacquer"))
+      == ["Title: Bowl G\nDate: Edo period\nYears: 1615 to 1868\nMaterials: lacquer\n"]
+    expect records_found(term("bowl a")) == ["Title: Bowl A\nDate: 1720\n"]
+    expect bowls(term("1615")) == ""
+  })
+}
+
+test "the years that the file gives outrank the date" with scenarios {
+  with_catalogue(coin + `, "latest_year": 14}`, () => {
+    _ = ask("a", init_request())
+    expect records_found(equal("1 BC")) == ["Title: Coin\nDate: 1900\nYears: 30 BC to 14\n"]
+    expect records_found(equal("1900")) == []
   })
 }

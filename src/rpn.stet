@@ -2,9 +2,11 @@
 // a Diagnostic, since ignoring it would answer a different question.
 import ./ber { Element, Malformed, context }
 import ./catalogue { Term }
+import ./dates
 import ./diagnostic { Condition, Diagnostic }
 import ./object { Field }
 import ./query { Operator, Query }
+import ./span { Relation, Span, all_years }
 import ./words { segments_of, words_of }
 
 // These bound the work that one search can ask for.
@@ -60,13 +62,12 @@ fn decode_operator(operator: Element) -> Operator {
 fn decode_operand(operand: Element, edit counts: Counts) -> Query {
   match operand.context_number() {
     102 => {
-      term = decode_term(operand)
-      if counts.words + term.words.size > max_words {
-        fail Diagnostic(:too_many_words, "{max_words}")
-      }
+      query = decode_term(operand)
+      word_count = if query is :term(term) { term.words.size } else { 1 }
+      if counts.words + word_count > max_words { fail Diagnostic(:too_many_words, "{max_words}") }
 
-      counts.words += term.words.size
-      :term(term)
+      counts.words += word_count
+      query
     }
     31 => :result_set(operand.octets())
     214 => fail Diagnostic(:unsupported_restriction)
@@ -74,21 +75,77 @@ fn decode_operand(operand: Element, edit counts: Counts) -> Query {
   }
 }
 
-fn decode_term(operand: Element) -> Term {
+fn decode_term(operand: Element) -> Query {
   [attributes, value] = operand.children() else fail Malformed {}
   if attributes.tag != context(44) { fail Malformed {} }
+  if decode_period_search(attributes, value) is some(query) { return query }
 
   var term = Term { fields: copy Field.all, words: decode_words(value), is_truncated: false }
+  read_attributes(attributes, (kind, number) => apply_attribute(edit term, kind, number))
+  :term(term)
+}
+
+fn read_attributes<E>(attributes: Element, apply: fn(Int, Int) fails E) {
   var seen = Set<Int>()
   for attribute in attributes.children() {
     if attribute.optional(1) is some(attribute_set) { check_attribute_set(attribute_set) }
     if attribute.optional(224) is not none { fail Diagnostic(:unsupported_complex_attribute) }
     kind = attribute.required(120).integer()
     if not seen.add(kind) { fail Diagnostic(:repeated_attribute, "{kind}") }
-    apply_attribute(edit term, kind, attribute.required(121).integer())
+    apply(kind, attribute.required(121).integer())
+  }
+}
+
+// Looks ahead for an attribute's value. What's wrong with the list is left for `read_attributes`.
+fn peek_attribute(attributes: Element, kind: Int) -> Int? {
+  {
+    for attribute in attributes.children() {
+      if attribute.required(120).integer() == kind { return attribute.required(121).integer() }
+    }
+  } catch _ {}
+
+  none
+}
+
+const always_matches = 103
+
+// Returns none if the attributes ask for a search of words.
+fn decode_period_search(attributes: Element, value: Element) -> Query? {
+  if peek_attribute(attributes, 1) is not some(30 | 31) { return none }
+  code = peek_attribute(attributes, 2) else 3  // equal is the default
+  relation: Relation = match code {
+    1 => :less
+    2 => :less_or_equal
+    3 if peek_attribute(attributes, 4) == 4 => :equal  // with the structure "year"
+    4 => :greater_or_equal
+    5 => :greater
+    103 | 104 => :within
+    else => return none
   }
 
-  term
+  read_attributes(attributes, (kind, number) => match (kind, number) {
+    (1 | 2, _) => {}  // read above
+    (4, 1) => {}      // A period may be a phrase of several words.
+    (5, 1) => fail Diagnostic(:truncated_period, "a period can't be truncated")
+    else => check_attribute(kind, number)
+  })
+
+  :period(relation, if code == always_matches { all_years } else { decode_period(value) })
+}
+
+fn decode_period(value: Element) -> Span {
+  match value.context_number() {
+    45 | 216 => {
+      bytes = value.octets()
+      text = bytes.utf8() else fail Diagnostic(:not_a_period, bytes)
+      dates.read(text) else fail Diagnostic(:not_a_period, bytes)
+    }
+    215 => {
+      year = value.integer()
+      span.between(year, year) else refuse(:not_a_period, year)
+    }
+    else => fail Diagnostic(:unsupported_term_type, "{value.tag.number}")
+  }
 }
 
 fn decode_words(value: Element) -> List<List<Text>> {
@@ -109,14 +166,21 @@ fn decode_words(value: Element) -> List<List<Text>> {
 fn apply_attribute(edit term: Term, kind: Int, value: Int) {
   match (kind, value) {
     (1, _) => term.fields = fields_for_use(value) else refuse(:unsupported_use, value)
+    (4, 1) if term.words.size == 1 => {}  // A phrase of one word is just a word.
+    (5, 1) => term.is_truncated = true
+    else => check_attribute(kind, value)
+  }
+}
+
+// Accepts the attributes that make no difference to a search.
+fn check_attribute(kind: Int, value: Int) {
+  match (kind, value) {
     (2, 3) => {}  // equal
     (2, _) => refuse(:unsupported_relation, value)
     (3, 3) => {}  // any position in the field
     (3, _) => refuse(:unsupported_position, value)
-    (4, 2 | 4 | 6) => {}                  // word, year or word list
-    (4, 1) if term.words.size == 1 => {}  // A phrase of one word is just a word.
+    (4, 2 | 4 | 6) => {}  // word, year or word list
     (4, _) => refuse(:unsupported_structure, value)
-    (5, 1) => term.is_truncated = true
     (5, 100) => {}  // don't truncate
     (5, _) => refuse(:unsupported_truncation, value)
     (6, 1) => {}  // incomplete subfield

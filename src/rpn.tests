@@ -1,4 +1,6 @@
-import ./client { bib1, combine, element, hex, number, result_set, term, type_1 }
+import ./client {
+  any_term, bib1, combine, element, hex, number, numeric_term, result_set, term, type_1,
+}
 
 fn read_query(bytes: [u8]) -> Query { decode(ber.parse(bytes)[0]) }
 
@@ -113,4 +115,96 @@ test "a word counts once toward the limit, however many unspaced letters it has"
   expect verdict(type_1(term("葛飾北斎 ".repeat(256) + "画"))) == "5 256"
   expect verdict(type_1(term("葛飾北斎".repeat(256), [(4, 1)]))) == "accepted"
   expect verdict(type_1(term("葛飾 北斎", [(4, 1)]))) == "118 1"
+}
+
+const year_1720 = Span { first: 1720, last: 1720 }
+
+test "only a date is searched by period, with just the relations that README.md lists" {
+  use = each(30, 31)
+  relations: List<(Int, Relation)> = [
+    (1, :less),
+    (2, :less_or_equal),
+    (3, :equal),
+    (4, :greater_or_equal),
+    (5, :greater),
+    (104, :within),
+  ]
+  for code in 0..=110 {
+    bytes = type_1(term("1720", [(4, 4), (2, code), (1, use)]))
+    if relations.first_where(((other, _)) => other == code) is some((_, relation)) {
+      expect read_query(bytes) == :period(relation, year_1720)
+    } else if code != 103 {
+      expect verdict(bytes) == "117 {code}"
+    }
+
+    for other_use in [1, 4, 1003, 1016, 1017, 1031, 1035, 5000] {
+      expect verdict(type_1(term("1720", [(1, other_use), (2, code), (4, 4)])))
+        == if code == 3 { "accepted" } else { "117 {code}" }
+    }
+  }
+}
+
+test "equal is by period with structure 4, and otherwise by words" {
+  words = Query.term(Term { fields: [:date], words: [["1720"]], is_truncated: false })
+  relation = each(List<(Int, Int)>(), [(2, 3)])
+  expect read_query(type_1(term("1720", relation + [(1, 30), (4, 4)])))
+    == :period(:equal, year_1720)
+  expect read_query(type_1(term("1720", relation + [(1, 30)]))) == words
+  for structure in [1, 2, 6] {
+    expect read_query(type_1(term("1720", relation + [(1, 30), (4, structure)]))) == words
+  }
+
+  expect read_query(type_1(term("1720", relation + [(4, 4)]))) is :term(_)
+}
+
+test "a search by period honors or refuses each of its other attributes" {
+  period = [(1, 30), (2, each(1, 103, 104))]
+  supported = [(3, 3), (4, 1), (4, 2), (4, 4), (4, 6), (5, 100), (6, 1)]
+  for (kind, code) in [(1, 123), (2, 123), (3, 119), (4, 118), (5, 120), (6, 122), (7, 113)] {
+    for value in 0..=110 {
+      answer = verdict(type_1(term("late 18th century", period + [(kind, value)])))
+      if supported.has((kind, value)) {
+        expect answer == "accepted"
+      } else {
+        expect answer.starts_with(if (kind, value) == (5, 1) { "123 " } else { "{code} " })
+      }
+    }
+  }
+
+  expect verdict(type_1(term("Edo", period + [(5, 1)]))) == "123 a period can't be truncated"
+}
+
+test "a term has to be a period, unless it always matches" {
+  (value, refusal) = each(
+    (element(0x9f2d, ""), "126 "),
+    (element(0x9f2d, "-475"), "126 -475"),
+    (element(0x9f8158, "Edo"), "126 Edo"),
+    (element(0x9f2d, [0xff]), "126 ?"),
+    (number(0x9f8157, 0), "126 0"),
+    (number(0x9f8157, 10_000), "126 10000"),
+    (number(0x9f8157, -10_000_000), "126 -10000000"),
+    (number(0x9f8157, Int.min_value()), "126 {Int.min_value()}"),
+    (hex("9f815d00"), "229 221"),
+  )
+  expect verdict(type_1(any_term(value, [(1, 30), (2, 104)]))) == refusal
+  expect read_query(type_1(any_term(value, [(1, 30), (2, 103)]))) == :period(:within, all_years)
+}
+
+test "a numeric term is a year, and negative for BC" {
+  year = each(-9_999_999, -1, 1, 9999)
+  expect read_query(type_1(numeric_term(year, [(1, 30), (2, 1)])))
+    == :period(:less, Span { first: year, last: year })
+}
+
+test "a period counts as one word" {
+  period = term("c. early 18th century", [(1, 30), (2, each(103, 104))])
+  expect verdict(type_1(combine(0, term("a ".repeat(255)), period))) == "accepted"
+  expect verdict(type_1(combine(0, term("a ".repeat(256)), period))) == "5 256"
+}
+
+test "a search of words is refused for its term before its attributes" {
+  word = element(0x9f2d, "?")
+  attributes = each(element(0x30, []), hex("30"), element(0x30, number(0x9f78, 1)))
+  expect verdict(operand(attributes, word)) == "125 it has no letters or digits"
+  expect verdict(type_1(term("?", [(1, 30), (2, 6)]))) == "125 it has no letters or digits"
 }
