@@ -12,15 +12,51 @@ type Code = Int where 0 <= it <= 2
 type Few = Int where 0 <= it <= 6
 type Small = Int where 256 <= it <= 400
 
-data Thing { title: Word, location: Word, is_public: Bool }
+type Year = Int where -3 <= it <= 3 and it != 0
 
-type Ask = anywhere(Word) | in_location(Word) | saved(Name) | joined(Code, Ask, Ask)
+data Years { first: Year, last: Year } where first <= last
+
+data Thing {
+  title: Word,
+  location: Word,
+  is_public: Bool,
+  date: Years? = none,
+  is_doubtful: Bool = false,  // Its date ends with a question mark.
+  given: Years? = none,
+}
+
+table Comparison   | code: Int {
+  less             | 1
+  less_or_equal    | 2
+  equal            | 3
+  greater_or_equal | 4
+  greater          | 5
+  always           | 103
+  within           | 104
+}
+
+type Ask =
+  | anywhere(Word)
+  | in_location(Word)
+  | dated(Comparison, Years)
+  | saved(Name)
+  | joined(Code, Ask, Ask)
+
 type Step = search(Name, Ask, may_replace: Bool, with_records: Few) | present(Name, Few, Few)
+
+fn Years.spell(self) -> Text {
+  [@first, @last].map(year => if year < 0 { "{-year} BC" } else { "AD {year}" })[..].join(" to ")
+}
+
+fn Years.list(self) -> List<Int> {
+  List.filled_by(@last - @first + 1, at => @first + at).filter(year => year != 0)
+}
 
 fn Ask.encode(self) -> List<u8> {
   match self {
     :anywhere(word) => term(word.name)
     :in_location(word) => term(word.name, [(1, 5000)])
+    :dated(comparison, period) => term(period.spell(), [(1, 31), (2, comparison.code), (4, 4)])
     :saved(name) => result_set(name.name)
     :joined(code, left, right) => combine(code, left.encode(), right.encode())
   }
@@ -44,7 +80,14 @@ fn catalogue_of(things: [Thing]) -> Catalogue {
   for at, thing in things {
     location = if thing.is_public { "{thing.location}" } else { "{thing.location} store" }
     file.add(`{"title":"` + "{at.zero_pad(4)} {thing.title}" + `","location":"` + location)
-    file.add(`","location_is_public":` + "{thing.is_public}}\n")
+    file.add(
+      `","date":"` + (thing.date?.spell() else "") + if thing.is_doubtful { `?"` } else { `"` }
+    )
+    if thing.given is some(years) {
+      file.add(`,"earliest_year":` + "{years.first}" + `,"latest_year":` + "{years.last}")
+    }
+
+    file.add(`,"location_is_public":` + "{thing.is_public}}\n")
   }
 
   Catalogue.new(inventory.parse(file).objects)
@@ -67,6 +110,19 @@ fn Session.take_step(edit self, collection: Catalogue, step: Step) -> Node {
   @ask(collection, step.encode())
 }
 
+fn Thing.fits(self, comparison: Comparison, period: [Int]) -> Bool {
+  years = @given?.list() else if @is_doubtful { [] } else { @date?.list() else [] }
+  match comparison {
+    :less => years.any(year => year < period[0])
+    :less_or_equal => years.any(year => year <= period[period.size - 1])
+    :equal => years.any(year => period.has(year))
+    :greater_or_equal => years.any(year => year >= period[0])
+    :greater => years.any(year => year > period[period.size - 1])
+    :always => not years.is_empty()
+    :within => not years.is_empty() and years.all(year => period.has(year))
+  }
+}
+
 // Returns the positions of the things that match, or none if a set is missing.
 fn model_search(ask: Ask, things: [Thing], sets: Map<Name, List<Int>>) -> List<Int>? {
   all = List.filled_by(things.size, at => Int(at))
@@ -75,6 +131,7 @@ fn model_search(ask: Ask, things: [Thing], sets: Map<Name, List<Int>>) -> List<I
       at => things[at].title == word or (things[at].is_public and things[at].location == word)
     )
     :in_location(word) => all.filter(at => things[at].is_public and things[at].location == word)
+    :dated(comparison, period) => all.filter(at => things[at].fits(comparison, period.list()))
     :saved(name) => sets.get(name)
     :joined(code, left, right) => {
       first = try model_search(left, things, sets)
