@@ -115,6 +115,7 @@ pub fn parse(contents: [u8]) -> Inventory uses nothing {
     invariant line_number <= lines.size and _rest.remaining() == lines[line_number..]
     invariant entries.size == without_blanks(lines[..line_number]).size
     invariant line_numbers == numbers_without_blanks(lines, line_number)
+    invariant every entry in entries { entry.keeps_its_years() }
     invariant every at, done in without_blanks(lines[..line_number]) {
       json.decode_strict<Entry>(done) returns entry and entry == entries[at]
     }
@@ -146,6 +147,10 @@ fn Entry.public_part(self) -> Object {
 }
 
 fn Entry.years(self) -> Span? { span.between(try @earliest_year, try @latest_year) }
+
+spec fn Entry.keeps_its_years(self) -> Bool {
+  @years()?.first == @earliest_year and @years()?.last == @latest_year
+}
 
 fn publish(entries: [Entry]) -> List<Object> {
   claim result.size == entries.size
@@ -193,6 +198,8 @@ fn Entry.secret_pieces(self) -> List<Text>? {
 }
 
 fn Entry.problem(self) -> Problem? {
+  claim if result is none { @keeps_its_years() }
+
   if @title.is_blank() { return :blank_title }
   object = @public_part()
   gives_a_year = @earliest_year is not none or @latest_year is not none

@@ -37,6 +37,8 @@ pub spec fn Span.relates(self, relation: Relation, period: Span) -> Bool {
 pub fn Span.fits(self, relation: Relation, period: Span) -> Bool {
   claim result == @relates(relation, period)
 
+  // If any year decides the answer, then one of these does.
+  prove @has(@first) and @has(@last) and period.has(period.first)
   match relation {
     :less => @first < period.first
     :less_or_equal => @first <= period.last
@@ -47,7 +49,7 @@ pub fn Span.fits(self, relation: Relation, period: Span) -> Bool {
   }
 }
 
-// No object slips between searches: it's before a period, in it or after it.
+// No span slips between searches: it's within a period unless it begins before it or ends after it.
 pub proof fn no_span_is_missed(span: Span, period: Span) {
   claim span.fits(:within, period) == not (span.fits(:less, period) or span.fits(:greater, period))
   claim if span.fits(:within, period) { span.fits(:equal, period) }
