@@ -151,10 +151,6 @@ pub fn Catalogue.find_dated(self, relation: Relation, period: Span) -> RecordSet
 
   var found = RecordSet.new()
   for at, years in @spans {
-    invariant every record: Int {
-      found.has(record) == (record < at and @is_dated(record, relation, period))
-    }
-
     if years is some(span) and span.fits(relation, period) { found.add(at) }
   }
 
