@@ -1,6 +1,6 @@
 # Collection catalogue search target
 
-A Z39.50 server for searching a museum's object records. A client agrees on message sizes, searches with AND, OR and AND-NOT, keeps named result sets, and fetches plain-text records in batches. Confidential storage locations are dropped as the file is read, so they can't be shown or searched.
+A Z39.50 server for searching a museum's object records. A client agrees on message sizes, searches by words or by period with AND, OR and AND-NOT, keeps named result sets, and fetches plain-text records in batches. Confidential storage locations are dropped as the file is read, so they can't be shown or searched.
 
 ## Running it
 
@@ -17,8 +17,8 @@ These were measured on a machine with 4 cores, for the catalogues of 500,000 rec
 
 | Catalogue | Start-up | Memory at the peak of start-up | Memory after it | A word that's in every record | The heaviest query tried |
 |-|-|-|-|-|-|
-| English (test/run.py) | 2.3 s | 330 MB | 250 MB | 2 ms | 0.6 s |
-| Chinese and Japanese, about 30 letters a record (test/unspaced.py) | 9 s | 860 MB | 780 MB | 10 ms | 2.5 s |
+| English (test/run.py) | 2.3 s | 350 MB | 260 MB | 2 ms | 0.6 s |
+| Chinese and Japanese, about 30 letters a record (test/unspaced.py) | 9 s | 880 MB | 790 MB | 10 ms | 2.5 s |
 
 ## The catalogue file
 It's UTF-8, with a JSON object on each line:
@@ -27,12 +27,61 @@ It's UTF-8, with a JSON object on each line:
 
 Only `title` is required. **A location is confidential unless `location_is_public` is `true`.** The server won't start, and says which line is at fault, if:
 - a line has any other field, a blank title, or a control character or a line break, U+2028 and U+2029 included, in what would be published
-- a record repeats its own confidential location in another field
+- a line has only one of `earliest_year` and `latest_year`, has them out of order, or has one that isn't a year
+- a record repeats its own confidential location in another field, or in its years
 - the same location is public in one record and confidential in another
 
 It can't recognize a location that's worded differently, given only in part, or mentioned in another object's fields, so keep locations out of the public fields.
 
 A record is sent as a line for each field that it has, such as `Title: Teapot`. Results are in order of title.
+
+## Searching by period
+This finds the bowls that may have been made between 1700 and 1750, and then everything that's certainly of the 18th century:
+
+    python3 examples/client.py 127.0.0.1:2100 '@and @attr 1=4 bowl @attr 1=30 @attr 4=4 1700-1750' '@attr 1=30 @attr 2=104 "18th century"'
+
+A search by period of 500,000 records takes about 4 ms, and a query with 101 periods 0.3 s (test/periods.py).
+
+An object may have a *span* of years, between 9,999,999 BC and AD 9999, with no year 0. The file can give it in whole numbers, negative for BC:
+
+    {"title": "Coin", "date": "reign of Augustus", "earliest_year": -27, "latest_year": 14}
+
+The record then has the line `Years: 27 BC to 14` after its date, which isn't searched as words. Otherwise the span is read from the date, if all of it has one of these forms. Case, extra spaces and an abbreviation's full stops don't matter.
+
+| Date | Span |
+|-|-|
+| `1720`, `1720年`, `1720-03-05`, `AD 79`, `79 AD`, `79 CE`, `500 BC`, `500 BCE` | That year |
+| `1720s` | 1720 to 1729 |
+| `1700s`, `18th century` | 1700 to 1799 |
+| `1st century`; `5th century BC` | 1 to 99; 499 BC to 400 BC |
+| `early`, `mid` or `late 18th century`, with a space or hyphen | 1700 to 1732, 1733 to 1766, or 1767 to 1799. `Early 5th century BC` is 499 BC to 467 BC. |
+| Two of those, joined by a hyphen, an en dash or `to` | From the first's beginning to the second's end |
+| `c.`, `ca.` or `circa` before all of it | Five more years on each side |
+
+In a range, the first part may leave out the second's `century` or era, as in `5th-4th century BC`. After a bare four-digit year, two digits replace its last two, as in `1715-25`.
+
+**The forms have limits.** `1905-12` is 1905 to 1912 and never December 1905, and `1900s` is a century and never a decade. These have no span:
+- a range that runs backwards, such as `1798-02`, or that could end in either of two years, such as `1750-25 BC`
+- a date that reaches outside the years above, such as `c. 9999`, or a day that doesn't exist
+- any other wording, such as `1720?`, `before 1720`, `early 1700s`, `480s BC`, `10,000 BC`, `18th-century`, `17th-18th centuries` or `昭和30年`
+
+The server still starts, and gives the first 20 of their lines on standard error, so that their years can be added:
+
+    2 objects have a date but no span, on lines 8, 13
+
+With use 30 or 31, these relations read the term as a period, in the same forms. A numeric term is a year, negative for BC. None of them finds an object that has no span.
+
+| Relation | Finds an object if |
+|-|-|
+| 1, less than | any of its years is before the period's first |
+| 2, less or equal | any is the period's last or earlier |
+| 3, equal, which is the default, with structure 4 (year) | any is in the period |
+| 4, greater or equal | any is the period's first or later |
+| 5, greater than | any is after the period's last |
+| 104, within | all are in the period |
+| 103, always matches | it has a span, whatever the term |
+
+Equal with any other structure, or none, searches the date's words. A period counts as one word toward a query's limit. A term that isn't a period gets diagnostic 126, and right truncation 123. On other fields, relations besides equal get 117.
 
 ## The supported subset
 Versions 2 and 3, in BER with definite or indefinite lengths.
@@ -53,9 +102,9 @@ A search looks inside Chinese, Japanese, Korean, Thai, Lao, Khmer and Burmese te
 | Bib-1 attribute | Values |
 |-|-|
 | 1, use | 4 title; 1 or 1003 maker; 30 or 31 date; 1031 materials; 5000 public location; 1016, 1017 or 1035 any field, which is the default |
-| 2, relation | 3 equal |
+| 2, relation | 3 equal; for a date, also 1, 2, 4, 5, 103 and 104, as above |
 | 3, position | 3 any |
-| 4, structure | 2 word, 4 year, 6 word list, and 1 phrase for a single word |
+| 4, structure | 2 word, 4 year, 6 word list, and 1 phrase for a single word or a period |
 | 5, truncation | 100 none, which is the default; 1 right, which applies to the last word |
 | 6, completeness | 1 incomplete subfield |
 
@@ -78,15 +127,18 @@ These follow the rules in NOTES.md. The proofs trust Stet's libraries, and say n
 2. **Sizes.** Proved: the agreed sizes are never larger than the client proposed, and they're the ones that the Init response is made from. No message is over the exceptional size, and only the answer to a Present of one record may be over the preferred size.
 3. **Batches.** Proved: a range that starts inside the named set gets that set's records from the position asked for, in order, unless its count is negative or its format isn't supported. The response stops early only when the next wouldn't fit, never before the first, and says to resume at the next. Only tested: how many records a Search asks for by its set bounds.
 4. **Large records.** Proved: a record is replaced by a diagnostic only if it wouldn't fit in that response by itself. It's 16 if a Present of just that record, with the same reference id, would send it, and otherwise 17.
-5. **Searches.** Proved: a term finds exactly the objects that have its words in its fields, a search saves exactly what AND, OR and AND-NOT make of those and the saved sets, and the hit count is the size of that set. A search fails only if its database, its set's name or its query is refused, a set that it uses is missing, there's no room for another set, or it's interrupted. Only tested: picking out a field's text and splitting it into words and letters, reading a query and its attributes, and laying out a record's text.
+5. **Searches.** Proved: a term finds exactly the objects that have its words in its fields, a search saves exactly what AND, OR and AND-NOT make of those, its periods and the saved sets, and the hit count is the size of that set. A search fails only if its database, its set's name or its query is refused, a set that it uses is missing, there's no room for another set, or it's interrupted. Only tested: picking out a field's text and splitting it into words and letters, reading a query and its attributes, and laying out a record's text.
 6. **Result sets.** Proved: a session starts with none and never has more than 256. A request changes only the set that a Search names, and overwrites it only if the client allowed that. The compiler checks that answering a request uses no shared state. That each connection has a session of its own is only tested.
 7. **Other clients.** Proved: no index, range or conversion in src/ can panic. Still checked at run time: five assumptions that are written as `panic`, two counters, the depth of recursion, and each session's limits on memory and processor time. Any of those ends just that connection, or stops the server from starting. Only tested: serving one client while others send garbage, stall, stop reading, run heavy queries or take all the sessions they can.
 8. **Text without spaces.** Proved: once a word and a field have been split into unspaced letters and the words between them, the word is found exactly where those stand side by side and in order in that field. Only tested: the splitting, which decides what's an unspaced letter, which marks go with it, and where spaces and punctuation separate.
 9. **Whole words.** Only tested: that every whole word of a field is still found, and that English, Hebrew, Arabic and Hindi aren't searched inside their words.
+10. **Periods.** Proved: each record has its own object's span, and each relation finds exactly the records whose years fit the period, as the table above words it, and none that has no span. Every span is within the whole range of years, which is how always matches is searched. Only tested: reading the relation and the period from a query.
+11. **Dates.** Proved: if the file is accepted, an object has exactly the years that its line gives, and no span runs backwards, begins or ends in a year 0, or is outside the limits. Only tested: reading a date, that one which can't be read in full has no span, and that the file's years outrank it.
+12. **Spans and confidential locations.** Proved: if the file is accepted, moving the confidential objects changes neither the objects nor their line numbers, which are all that spans and the start-up message are made from. Only tested: what that message says.
 
 The proofs begin at a request that has been decoded, and end at the values that a response is written from and its size in bytes. Reading requests and the bytes of responses are only tested, against a client with its own BER code. So are main's passing the loaded catalogue to each connection, the limits on a request, timeouts and shutdown.
 
-Generated sessions are compared with a plain model, and with the same catalogue after its confidential objects have moved, including objects that look alike. Searches of unspaced text are compared with a model that reads a character at a time. test/run.py runs the built server with 500,000 records and 100 clients, test/unspaced.py with as many in Chinese and Japanese, and test/crowding.py fills it from one address. It hasn't been tried with anyone else's Z39.50 client.
+Generated sessions are compared with a plain model, and with the same catalogue after its confidential objects have moved, including objects that look alike. Searches of unspaced text are compared with a model that reads a character at a time. test/run.py runs the built server with 500,000 records and 100 clients, test/unspaced.py with as many in Chinese and Japanese, test/periods.py with as many dated in every form, and test/crowding.py fills it from one address. It hasn't been tried with anyone else's Z39.50 client.
 
 ## The source
 | In src/ | Job |
@@ -94,6 +146,7 @@ Generated sessions are compared with a plain model, and with the same catalogue 
 | main, talk | Options, and each connection's loop |
 | inventory, object | The file, and what of it is public |
 | catalogue, word_index, words | The records, and finding a term |
+| span, dates | Spans of years and how they compare, and reading one from a date |
 | run_index | Finding a word of several unspaced letters. Its lemmas are in src/proofs/ |
 | record_set | A set of records, its size and its pages. Its lemmas are in src/proofs/ |
 | ber, request, rpn, response, diagnostic | The wire format |

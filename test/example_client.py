@@ -31,6 +31,10 @@ try:
     assert run_client('"silver bowl"').stdout.startswith("set 1: 1 found")
     check_refused("silver bowl")
 
+    # These are README.md's searches by period.
+    assert "Blue and white bowl" in run_client("@and @attr 1=4 bowl @attr 1=30 @attr 4=4 1700-1750").stdout
+    assert run_client('@attr 1=30 @attr 2=104 "18th century"').stdout.startswith("set 1: 3 found")
+
     # No query in prefix form is the start of another, so each of these is incomplete or too long.
     for query in ["bowl", "@attr 1=4 @attr 5=1 bo", "@or gold @not @attr 1=4 bowl silver"]:
         assert run_client(query).returncode == 0
