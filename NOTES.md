@@ -1,10 +1,14 @@
 # Notes
 
 ## Open questions
-- Is `1750-25 BC` 1750 BC to 1725 BC, or to 25 BC? The ticket's rules allow both, so it has no span.
-  Where only one reading runs forwards, as in `3000-30 BC` or `1715-25 AD`, that one is taken.
-- Should a record be refused if its `Years` line repeats its confidential location, as with the year
-  1615 and a box called "1615"? It is, as it would be for its date, since rule 1 outranks rule 12.
+- What should happen when an object used to be in a place that's confidential, as when a bowl came out
+  of "Vault 3" and a ring is still there? The ticket shows every previous location, but rule 1 outranks
+  it, so the file is refused until that `previous_location` is removed. Quietly leaving the line out
+  would let the ring's location decide whether the bowl matches.
+- Should a previous location have to be marked public, as a current one does? The ticket has no such
+  mark, so the server can't tell a store from a gallery unless some line gives it as a confidential
+  location. It shows a store that's now empty, and "Vault 3, shelf 11" though "Vault 3, shelf 12" or
+  "Vault 3" is another object's confidential location.
 
 ## Rules that must always hold
 1. Nobody can learn a confidential location: not from a record, a hit count or the order of results.
@@ -23,12 +27,15 @@
 11. A date that can't be read in full is never guessed at.
 12. A confidential location influences no span, and nothing that the server says as it starts, unless
     the file is refused for giving that location away.
+13. A search with use 5001 finds exactly the objects whose `Previously` line has the term's words.
+14. A file with no `previous_location` gives the same records and matches as it did before that field.
 
 ## Other rules
 - Every byte of a response counts toward a size, the reference id too. The standard counts only the
   records, so one within a few dozen bytes of a limit gets a diagnostic that it might not elsewhere.
 - A location is confidential unless it's marked public, and its object looks like one with no
-  location.
+  location. So it still shows its previous location.
+- A previous location counts as a public one, so no line may have it as a confidential location.
 - A partial mention of a confidential location is served, such as the title "Ring (Vault 3)" on a
   ring in "Vault 3, shelf 12". So is a mention in another object's fields. README.md has to warn of
   both.
@@ -61,6 +68,10 @@
   isn't UTF-8 gets 126, and one of an unsupported type 229, but always matches takes both.
 - Only a numeric term can be negative. The text `-475` isn't a period.
 - A year in the file can't be `null`, or be written as `14.0`.
+- A record is refused if its `Years` line repeats its confidential location, as with the year 1615 and
+  a box called "1615".
+- `1750-25 BC` could end in 1725 BC or 25 BC, so it has no span. Where only one reading runs forwards,
+  as in `3000-30 BC` or `1715-25 AD`, that one is taken.
 - A span of one year is shown as `Years: 1720 to 1720`.
 - A date that's only spaces counts as no date. If every date has a span, start-up doesn't mention them.
 - In a date, any of Unicode's spaces is a space, and U+2010 and U+2011 are hyphens. No space is needed
