@@ -16,6 +16,7 @@ type Entry {
   materials: Text = "",
   location: Text = "",
   location_is_public: Bool = false,
+  previous_location: Text = "",
 }
 
 Entry is Json { null_is_none = false }
@@ -94,6 +95,7 @@ spec fn Entry.is_shown_as(self, object: Object) -> Bool {
     and object.years?.first == @earliest_year
     and object.years?.last == @latest_year
     and object.materials == @materials
+    and object.previous_location == @previous_location
     and if @location_is_public { object.location == @location } else { object.location.size == 0 }
 }
 
@@ -142,8 +144,15 @@ pub fn parse(contents: [u8]) -> Inventory uses nothing {
 
 fn Entry.public_part(self) -> Object {
   location: Str = if @location_is_public { @location } else { "" }
-  years = @years()
-  Object { title: @title, maker: @maker, date: @date, materials: @materials, location, years }
+  Object {
+    title: @title,
+    maker: @maker,
+    date: @date,
+    materials: @materials,
+    location,
+    previous_location: @previous_location,
+    years: @years(),
+  }
 }
 
 fn Entry.years(self) -> Span? { span.between(try @earliest_year, try @latest_year) }

@@ -58,7 +58,7 @@ test "a location that's only part of a longer word or number isn't given away" {
 }
 
 test "every public field is checked, for the location and for control characters" {
-  field = each(Field.maker, :date, :materials)
+  field = each(Field.maker, :date, :materials, :previous_location)
   line = `{"title":"Ring","location":"Vault 3","` + field.name + `":"`
   expect parse(line + `see vault 3"}`) fails BadLine { problem: :names_its_location(_), .. }
   for control in [`\u0000`, `\u001f`, `\u007f`, `\u009f`] {
@@ -152,7 +152,7 @@ test "whatever the script, a file is refused if a record would show its confiden
   before: Phrase?,
   after: Phrase?,
 ) {
-  field = each(Field.title, :maker, :date, :materials)
+  field = each(Field.title, :maker, :date, :materials, :previous_location)
   location = place.spell()
   text = (before?.spell() else "") + location + (after?.spell() else "")
   title: Str = if field is :title { "" } else { `"title":"Ring",` }

@@ -781,3 +781,67 @@ test "the years that the file gives outrank the date" with scenarios {
     expect records_found(equal("1900")) == []
   })
 }
+
+const moved_objects: List<Text> = [
+  `{"title": "Bowl", "location": "Gallery 2", "location_is_public": true, "previous_location": "Gallery 5"}`,
+  `{"title": "Jar", "materials": "stoneware", "location": "Gallery 5", "location_is_public": true}`,
+  `{"title": "Print", "date": "1831", "previous_location": "Gallery 2"}`,
+  `{"title": "Screen", "location": "Gallery 5", "location_is_public": true, "previous_location": "東洋館"}`,
+  `{"title": "Vase", "location": "東洋館", "location_is_public": true, "previous_location": ""}`,
+]
+
+fn with_moved_objects(scenario: fn()) {
+  with_catalogue(moved_objects.join("\n"), () => {
+    _ = ask("a", init_request())
+    scenario()
+  })
+}
+
+fn titles_found(structure: [u8], name: Str = "default") -> List<Text> {
+  records_found(structure, name).map(text => copy text.lines()[0].trim_prefix("Title: "))
+}
+
+test "a record ends with its previous location, if it has one" with scenarios {
+  with_moved_objects(() => {
+    expect records_found(combine(1, term("gallery"), term("vase"))) == [
+      "Title: Bowl\nLocation: Gallery 2\nPreviously: Gallery 5\n",
+      "Title: Jar\nMaterials: stoneware\nLocation: Gallery 5\n",
+      "Title: Print\nDate: 1831\nPreviously: Gallery 2\n",
+      "Title: Screen\nLocation: Gallery 5\nPreviously: 東洋館\n",
+      "Title: Vase\nLocation: 東洋館\n",
+    ]
+  })
+}
+
+test "a search of any field includes the previous location, and use 5000 doesn't" with scenarios {
+  with_moved_objects(() => {
+    expect titles_found(term("gallery 5", [(1, 5000)])) == ["Jar", "Screen"]
+    expect titles_found(term("gallery 5", [(1, 1016)])) == ["Bowl", "Jar", "Screen"]
+    expect titles_found(term("gallery 5")) == ["Bowl", "Jar", "Screen"]
+    expect titles_found(term("previously")) == []
+  })
+}
+
+test "an object that has gone into storage shows only where it used to be" with scenarios {
+  location = each(`"location": "Vault 3", `, "")
+  with_catalogue(`{"title": "Bowl", ` + location + `"previous_location": "Gallery 5"}`, () => {
+    _ = ask("a", init_request())
+    expect records_found(term("gallery 5")) == ["Title: Bowl\nPreviously: Gallery 5\n"]
+    expect records_found(term("vault")) == []
+  })
+}
+
+test "a previous location that isn't one line of text stops the server from starting"
+    with scenarios {
+  (value, reason) = each(
+    (`"Gallery\n5"`, "its previous_location has a line break"),
+    ("5", "it isn't a JSON object"),
+    ("null", "it isn't a JSON object"),
+  )
+  contents = `{"title": "Cup", "previous_location": ` + value + "}"
+  scenarios.run(main, autostart: false, files: [("bad.jsonl", contents.bytes)], () => {
+    ended = run_command("--listen 127.0.0.1:8090 --catalogue bad.jsonl")
+    expect ended.exit_code == 1
+    expect ended.stderr.contains("line 1 of the catalogue: {reason}")
+  })
+}

@@ -2,12 +2,13 @@
 import ./dates
 import ./span { Span }
 
-pub table Field | label: Str {
-  title         | "Title"
-  maker         | "Maker"
-  date          | "Date"
-  materials     | "Materials"
-  location      | "Location"
+pub table Field     | label: Str {
+  title             | "Title"
+  maker             | "Maker"
+  date              | "Date"
+  materials         | "Materials"
+  location          | "Location"
+  previous_location | "Previously"
 }
 
 // A field that isn't known is empty, and so is a location that's confidential.
@@ -17,6 +18,7 @@ pub data Object {
   date: Text,
   materials: Text,
   location: Text,
+  previous_location: Text = "",
   years: Span? = none,  // only if the file gives them
 }
 
@@ -27,6 +29,7 @@ pub fn Object.field(self, field: Field) -> Str {
     :date => @date
     :materials => @materials
     :location => @location
+    :previous_location => @previous_location
   }
 }
 

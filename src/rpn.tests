@@ -49,7 +49,7 @@ test "each use attribute searches the fields that README.md gives for it" {
     ([30, 31], [:date]),
     ([1031], [:materials]),
     ([5000], [:location]),
-    ([1016, 1017, 1035], [:title, :maker, :date, :materials, :location]),
+    ([1016, 1017, 1035], [:title, :maker, :date, :materials, :location, :previous_location]),
   ]
   for use in 0..=5001 {
     bytes = type_1(term("a", [(1, use)]))
