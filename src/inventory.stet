@@ -29,7 +29,7 @@ pub type Problem =
   | control_character(Field)
   | names_its_location(Field)
   | years_name_its_location
-  | confidential_on_line(Int)
+  | confidential_on_line(Field, Int)
 
 pub data BadLine { line_number: Int, problem: Problem }
 
@@ -43,7 +43,8 @@ BadLine is Shown {
       :control_character(field) => "its {field} has a line break or another control character"
       :names_its_location(field) => "its {field} gives away its confidential location"
       :years_name_its_location => "its years give away its confidential location"
-      :confidential_on_line(other) => "its location is public, but confidential on line {other}"
+      :confidential_on_line(field, other) =>
+        "its {field} is public, but confidential on line {other}"
     }
 
     "can't use line {@line_number} of the catalogue: {reason}"
@@ -134,8 +135,8 @@ pub fn parse(contents: [u8]) -> Inventory uses nothing {
     line_numbers.push(line_number)
   }
 
-  if find_exposed_location(entries) is some((public, confidential)) {
-    problem = Problem.confidential_on_line(line_numbers[confidential])
+  if find_exposed_location(entries) is some((public, field, confidential)) {
+    problem = Problem.confidential_on_line(field, line_numbers[confidential])
     fail BadLine { line_number: line_numbers[public], problem }
   }
 
@@ -244,15 +245,21 @@ fn has_run(pieces: [Text], run: [Text]) -> Bool {
   false
 }
 
-// Finds an entry that would publish a location which another keeps confidential, and that other.
-fn find_exposed_location(entries: [Entry]) -> (Size, Size)? {
-  claim if result is some((one, other)) { one < entries.size and other < entries.size }
+// Finds an entry that would publish a location which another keeps confidential, the field that
+// it's in, and that other. The file is then refused, since leaving out just that field would let a
+// confidential location change a record.
+fn find_exposed_location(entries: [Entry]) -> (Size, Field, Size)? {
+  claim if result is some((one, _, other)) { one < entries.size and other < entries.size }
 
   var confidential = Map<List<Text>, Size>()
   for at, entry in reverse entries { confidential[entry.secret_pieces() else continue] = at }
   for at, entry in entries {
     if entry.location_is_public and confidential.get(pieces_of(entry.location)) is some(other) {
-      return (at, other)
+      return (at, :location, other)
+    }
+
+    if confidential.get(pieces_of(entry.previous_location)) is some(other) {
+      return (at, :previous_location, other)
     }
   }
 

@@ -94,7 +94,7 @@ test "a location can't be both public and confidential" {
   confidential = `{"title":"Ring","location":"Vault 3"}`
   expect parse("{public}\n\n{confidential}") fails BadLine {
     line_number: 1,
-    problem: :confidential_on_line(3),
+    problem: :confidential_on_line(:location, 3),
   }
 
   expect parse("{confidential}\n{public}") fails BadLine { line_number: 2, .. }
@@ -103,7 +103,39 @@ test "a location can't be both public and confidential" {
 test "spaces between Chinese characters don't make it another location" {
   public = `{"title":"Jug","location":"3 号库房","location_is_public":true}`
   confidential = `{"title":"Ring","location":"3号库房"}`
-  expect parse("{public}\n{confidential}") fails BadLine { problem: :confidential_on_line(2), .. }
+  expect parse("{public}\n{confidential}") fails BadLine {
+    problem: :confidential_on_line(:location, 2),
+    ..,
+  }
+}
+
+test "a previous location can't be where another object is kept confidentially" {
+  (previous, location) = each(
+    ("Vault 3", "Vault 3"),
+    ("VAULT-3.", "vault  3"),
+    ("Reserve", "Réserve"),
+    ("3 号库房", "3号库房"),
+  )
+  now = each("", `"location":"Hall","location_is_public":true,`, `"location":"Attic",`)
+  moved = `{"title":"Jug",` + now + `"previous_location":"` + previous + `"}`
+  kept = `{"title":"Ring","location":"` + location + `"}`
+  expect parse("{moved}\n\n{kept}") fails BadLine {
+    line_number: 1,
+    problem: :confidential_on_line(:previous_location, 3),
+  }
+
+  expect parse("{kept}\n{moved}") fails BadLine {
+    line_number: 2,
+    problem: :confidential_on_line(:previous_location, 1),
+  }
+}
+
+test "a previous location needn't be anyone's now, and may share words with a confidential one" {
+  location = each("", "?", "Gallery 5 store", "Gallery 50", "5")
+  moved = `{"title":"Jug","previous_location":"Gallery 5"}`
+  kept = `{"title":"Ring","location":"` + location + `"}`
+  expect parse("{moved}\n{kept}").objects.map(object => copy object.previous_location)
+    == ["Gallery 5", ""]
 }
 
 test "a numeral of any kind is part of a location" {

@@ -163,6 +163,8 @@ test "no other fault in the catalogue puts a location in the log" with scenarios
     (`{"title":" ","location":"Vault 3"}`, "its title is blank"),
     (`{"title":"Vault 3\n","location":"Vault 3"}`, "its title has a line break"),
     (`{"title":"Jug","location":"Vault 3","location_is_public":true}`, "its location is public"),
+    (`{"title":"Jug","previous_location":"Vault 3"}`, "its previous_location is public, but"),
+    (`{"title":"Jug","location":"Vault 4","previous_location":"Vault 4"}`, "its previous_location"),
   )
   contents = `{"title":"Coin","location":"Vault 3"}` + "\n{line}"
   scenarios.run(main, autostart: false, files: [("bad.jsonl", contents.bytes)], () => {
