@@ -3,7 +3,7 @@ import ./span { Relation, Span }
 // With so few words, objects and terms often share one, and one is a prefix of another.
 type Word = tea | teapot | tin | ash
 
-data Sketch { title: List<Word>, maker: List<Word>, location: List<Word> }
+data Sketch { title: List<Word>, maker: List<Word>, location: List<Word>, previous: List<Word> }
 
 fn spell(words: [Word]) -> Text { words.map(word => word.name).join(", ").upper_ascii() }
 
@@ -14,6 +14,7 @@ fn Sketch.object(self) -> Object {
     date: "",
     materials: "",
     location: spell(@location),
+    previous_location: spell(@previous),
   }
 }
 

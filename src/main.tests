@@ -847,3 +847,38 @@ test "a previous location that isn't one line of text stops the server from star
     expect ended.stderr.contains("line 1 of the catalogue: {reason}")
   })
 }
+
+fn previously(text: Str, attributes: [(Int, Int)] = []) -> List<u8> {
+  term(text, [(1, 5001)] + attributes)
+}
+
+test "use 5001 searches where an object used to be, as any other field is searched" with scenarios {
+  with_moved_objects(() => {
+    expect titles_found(previously("gallery 5")) == ["Bowl"]
+    expect titles_found(previously("gall")) == []
+    expect titles_found(previously("gall", [(5, 1)])) == ["Bowl", "Print"]
+    expect titles_found(previously("東洋")) == ["Screen"]
+  })
+}
+
+test "a search of previous locations can be saved and combined" with scenarios {
+  with_moved_objects(() => {
+    expect titles_found(previously("gallery"), "a") == ["Bowl", "Print"]
+    expect titles_found(combine(2, result_set("a"), term("gallery", [(1, 5000)]))) == ["Print"]
+    expect titles_found(combine(0, result_set("a"), period(104, "19th century"))) == ["Print"]
+  })
+}
+
+test "use 5001 has no relation but equal, there's no use 5002, and the session goes on"
+    with scenarios {
+  with_moved_objects(() => {
+    for (structure, code) in [
+      (previously("gallery", [(2, 4)]), 117),
+      (previously("gallery", [(2, 103)]), 117),
+      (term("gallery", [(1, 5002)]), 114),
+    ] {
+      expect ask("a", search_request("s", structure)).refusal() == code
+      expect titles_found(previously("gallery 2")) == ["Print"]
+    }
+  })
+}

@@ -198,6 +198,7 @@ fn fields_for_use(use: Int) -> List<Field>? {
     30 | 31 => [:date]                    // date or date of publication
     1031 => [:materials]                  // material type
     5000 => [:location]                   // Bib-1 has nothing for this, so it's the server's own.
+    5001 => [:previous_location]          // So is this.
     1016 | 1017 | 1035 => copy Field.all  // any, server's choice or anywhere
     else => none
   }

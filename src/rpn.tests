@@ -49,9 +49,10 @@ test "each use attribute searches the fields that README.md gives for it" {
     ([30, 31], [:date]),
     ([1031], [:materials]),
     ([5000], [:location]),
+    ([5001], [:previous_location]),
     ([1016, 1017, 1035], [:title, :maker, :date, :materials, :location, :previous_location]),
   ]
-  for use in 0..=5001 {
+  for use in 0..=5002 {
     bytes = type_1(term("a", [(1, use)]))
     if cases.first_where(((uses, _)) => uses.has(use)) is some((_, fields)) {
       expect read_query(bytes) == :term(Term { fields, words: [["a"]], is_truncated: false })
@@ -137,7 +138,7 @@ test "only a date is searched by period, with just the relations that README.md 
       expect verdict(bytes) == "117 {code}"
     }
 
-    for other_use in [1, 4, 1003, 1016, 1017, 1031, 1035, 5000] {
+    for other_use in [1, 4, 1003, 1016, 1017, 1031, 1035, 5000, 5001] {
       expect verdict(type_1(term("1720", [(1, other_use), (2, code), (4, 4)])))
         == if code == 3 { "accepted" } else { "117 {code}" }
     }

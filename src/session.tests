@@ -20,6 +20,7 @@ data Thing {
   title: Word,
   location: Word,
   is_public: Bool,
+  previous: Word? = none,
   date: Years? = none,
   is_doubtful: Bool = false,  // Its date ends with a question mark.
   given: Years? = none,
@@ -38,6 +39,7 @@ table Comparison   | code: Int {
 type Ask =
   | anywhere(Word)
   | in_location(Word)
+  | previously(Word)
   | dated(Comparison, Years)
   | saved(Name)
   | joined(Code, Ask, Ask)
@@ -56,6 +58,7 @@ fn Ask.encode(self) -> List<u8> {
   match self {
     :anywhere(word) => term(word.name)
     :in_location(word) => term(word.name, [(1, 5000)])
+    :previously(word) => term(word.name, [(1, 5001)])
     :dated(comparison, period) => term(period.spell(), [(1, 31), (2, comparison.code), (4, 4)])
     :saved(name) => result_set(name.name)
     :joined(code, left, right) => combine(code, left.encode(), right.encode())
@@ -74,7 +77,7 @@ fn Step.encode(self) -> List<u8> {
 }
 
 // Titles begin with their positions, which keeps the file's order. A confidential location shares
-// its words with the others, but is never the same as a public one.
+// its words with the others, but is never the same as a public or a previous one.
 fn catalogue_of(things: [Thing]) -> Catalogue {
   var file = ""
   for at, thing in things {
@@ -87,6 +90,7 @@ fn catalogue_of(things: [Thing]) -> Catalogue {
       file.add(`,"earliest_year":` + "{years.first}" + `,"latest_year":` + "{years.last}")
     }
 
+    if thing.previous is some(word) { file.add(`,"previous_location":"` + word.name + `"`) }
     file.add(`,"location_is_public":` + "{thing.is_public}}\n")
   }
 
@@ -128,9 +132,12 @@ fn model_search(ask: Ask, things: [Thing], sets: Map<Name, List<Int>>) -> List<I
   all = List.filled_by(things.size, at => Int(at))
   match ask {
     :anywhere(word) => all.filter(
-      at => things[at].title == word or (things[at].is_public and things[at].location == word)
+      at => things[at].title == word
+        or (things[at].is_public and things[at].location == word)
+        or things[at].previous == word
     )
     :in_location(word) => all.filter(at => things[at].is_public and things[at].location == word)
+    :previously(word) => all.filter(at => things[at].previous == word)
     :dated(comparison, period) => all.filter(at => things[at].fits(comparison, period.list()))
     :saved(name) => sets.get(name)
     :joined(code, left, right) => {
