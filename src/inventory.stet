@@ -100,6 +100,13 @@ spec fn Entry.is_shown_as(self, object: Object) -> Bool {
     and if @location_is_public { object.location == @location } else { object.location.size == 0 }
 }
 
+// The entry's location is confidential, and is this place, whatever its case and punctuation.
+spec fn Entry.is_hidden_at(self, place: Str) -> Bool {
+  not @location_is_public
+    and pieces_of(@location).size > 0
+    and pieces_of(@location) == pieces_of(place)
+}
+
 pub fn parse(contents: [u8]) -> Inventory uses nothing {
   // Each line gives one object, whatever is on the others.
   claim if succeeds {
@@ -110,6 +117,14 @@ pub fn parse(contents: [u8]) -> Inventory uses nothing {
   }
 
   claim if succeeds { result.line_numbers == record_line_numbers(contents) }
+
+  // No object is said to have been where one is now kept confidentially.
+  claim if succeeds {
+    every line in record_lines(contents) {
+      json.decode_strict<Entry>(line) returns entry
+        and every object in result.objects { not entry.is_hidden_at(object.previous_location) }
+    }
+  }
 
   var entries = List<Entry>(), line_numbers = List<Int>(), line_number = 0
   for line in contents.split('\n') {
@@ -250,10 +265,26 @@ fn has_run(pieces: [Text], run: [Text]) -> Bool {
 // confidential location change a record.
 fn find_exposed_location(entries: [Entry]) -> (Size, Field, Size)? {
   claim if result is some((one, _, other)) { one < entries.size and other < entries.size }
+  claim if result is none {
+    every kept in entries {
+      every moved in entries { not kept.is_hidden_at(moved.previous_location) }
+    }
+  }
 
   var confidential = Map<List<Text>, Size>()
-  for at, entry in reverse entries { confidential[entry.secret_pieces() else continue] = at }
+  for at, entry in reverse entries {
+    invariant every kept in entries[at..] {
+      if kept.secret_pieces() is some(pieces) { confidential.has(pieces) }
+    }
+
+    confidential[entry.secret_pieces() else continue] = at
+  }
+
   for at, entry in entries {
+    invariant every moved in entries[..at] {
+      not confidential.has(pieces_of(moved.previous_location))
+    }
+
     if entry.location_is_public and confidential.get(pieces_of(entry.location)) is some(other) {
       return (at, :location, other)
     }
