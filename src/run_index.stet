@@ -86,7 +86,7 @@ pub fn RunIndex.add(edit self, record: u32, run: [Text]) {
   start = @codes.size
   for count, segment in run {
     invariant @codes.size == start + count and @codes[..start] == old @codes
-    invariant (old @places).size <= @places.size <= gap
+    invariant (old @places).size <= @places.size <= gap  // so no segment's code is the gap
     invariant every at in start..@codes.size {
       @codes[at] < @places.size and @places.key_at(Int(@codes[at])) == run[at - start]
     }
