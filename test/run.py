@@ -45,6 +45,7 @@ def write_catalogue():
                 "materials": "oak, onyx, opal" if n % 2 else "oak, gold",
                 "location": f"Gallery {n % 50}" if n % 3 else f"Vault {n % 500}",
                 "location_is_public": n % 3 != 0,
+                "previous_location": f"Room {n % 70}" if n % 5 else "",
             }
             print(json.dumps(entry), file=file)
         for at, size in enumerate(LARGE_SIZES):
@@ -68,6 +69,17 @@ def fetch_largest_records():
     assert session.search("s", "scroll") == 2
     assert session.present("s", 1, 2) == (["diagnostic 16", "diagnostic 17"], 0)
     assert len(session.present("s", 1, 1)[0][0]) == LARGE_SIZES[0] + len("Title: \n")
+
+
+def search_previous_locations():
+    session = Session("127.0.0.1", PORT, MIB, MIB)
+    moved = [n for n in range(RECORDS) if n % 5]
+    assert session.search("s", "@attr 1=5001 room") == session.search("s", "room") == len(moved)
+    assert session.search("s", "@attr 1=5000 room") == session.search("s", "@attr 1=5001 gallery") == 0
+    expected = [(f"Title: Object {n:07}", "Previously: Room 12") for n in moved if n % 70 == 12]
+    assert session.search("s", '@attr 1=5001 "room 12"') == len(expected)
+    records = [record.splitlines() for record in session.present("s", 1, 1000)[0]]
+    assert [(lines[0], lines[-1]) for lines in records] == expected[:1000]
 
 
 def heaviest_search():
@@ -125,6 +137,7 @@ def many_clients():
 CHECKS = [
     fetch_everything,
     fetch_largest_records,
+    search_previous_locations,
     heaviest_search,
     quick_search_beside_heavy_ones,
     fill_every_result_set,
