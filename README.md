@@ -17,7 +17,7 @@ These were measured on a machine with 4 cores, for the catalogues of 500,000 rec
 
 | Catalogue | Start-up | Memory at the peak of start-up | Memory after it | A word that's in every record | The heaviest query tried |
 |-|-|-|-|-|-|
-| English (test/run.py) | 2.3 s | 350 MB | 260 MB | 2 ms | 0.6 s |
+| English (test/run.py) | 2.3 s | 380 MB | 275 MB | 2 ms | 0.6 s |
 | Chinese and Japanese, about 30 letters a record (test/unspaced.py) | 9 s | 880 MB | 790 MB | 10 ms | 2.5 s |
 
 ## The catalogue file
@@ -30,10 +30,20 @@ Only `title` is required. **A location is confidential unless `location_is_publi
 - a line has only one of `earliest_year` and `latest_year`, has them out of order, or has one that isn't a year
 - a record repeats its own confidential location in another field, or in its years
 - the same location is public in one record and confidential in another
+- a record's previous location is another's confidential location
 
 It can't recognize a location that's worded differently, given only in part, or mentioned in another object's fields, so keep locations out of the public fields.
 
 A record is sent as a line for each field that it has, such as `Title: Teapot`. Results are in order of title.
+
+## Where an object used to be
+A line may give the place where the object was before its last move, whether or not it has a location now:
+
+    {"title": "Bowl", "location": "Gallery 2", "location_is_public": true, "previous_location": "Gallery 5"}
+
+It has to be text, and an empty one is the same as none. The record then ends with the line `Previously: Gallery 5`. Use 5001 searches it, as in `@attr 1=5001 "gallery 5"`, and so does a search of any field. Use 5000 searches only where an object is now.
+
+**A previous location is always public, so leave it out if the object came from storage.** `location_is_public` doesn't apply to it. The server won't start if it's the same as any line's confidential location, whatever its case, accents and punctuation, or if it contains its own line's. But it can't recognize a store that's now empty, another shelf of the same store, or a place within another object's location: "Vault 3, shelf 11" is shown though other objects are in "Vault 3, shelf 12" or "Vault 3".
 
 ## Searching by period
 This finds the bowls that may have been made between 1700 and 1750, and then everything that's certainly of the 18th century:
@@ -101,7 +111,7 @@ A search looks inside Chinese, Japanese, Korean, Thai, Lao, Khmer and Burmese te
 
 | Bib-1 attribute | Values |
 |-|-|
-| 1, use | 4 title; 1 or 1003 maker; 30 or 31 date; 1031 materials; 5000 public location; 1016, 1017 or 1035 any field, which is the default |
+| 1, use | 4 title; 1 or 1003 maker; 30 or 31 date; 1031 materials; 5000 public location; 5001 previous location; 1016, 1017 or 1035 any field, which is the default |
 | 2, relation | 3 equal; for a date, also 1, 2, 4, 5, 103 and 104, as above |
 | 3, position | 3 any |
 | 4, structure | 2 word, 4 year, 6 word list, and 1 phrase for a single word or a period |
@@ -123,7 +133,7 @@ A search looks inside Chinese, Japanese, Korean, Thai, Lao, Khmer and Burmese te
 ## What's proved, and what's only tested
 These follow the rules in NOTES.md. The proofs trust Stet's libraries, and say nothing of timing.
 
-1. **Confidential locations.** Proved: if the file is accepted, each record in it gives exactly one object, which has its location only if that's marked public. So moving the confidential objects changes nothing that the rest of the program is given, and no other code reads a file. The order of the file's lines doesn't show in the order of the records. Only tested: that a location is confidential by default, that the log shows none, and that a file is refused if it repeats one in a public field. No proof keeps a location out of a title.
+1. **Confidential locations.** Proved: if the file is accepted, each record in it gives exactly one object, which has its location only if that's marked public. So moving the confidential objects changes nothing that the rest of the program is given, and no other code reads a file. The order of the file's lines doesn't show in the order of the records. Checked at every start, by a check that's proved to miss none: no previous location is the same as any line's confidential location, once both are split into words. Only tested: that splitting, that a location is confidential by default, that the log shows none, and that a file is refused if it repeats one in a public field in any other way. No proof keeps a location out of a title.
 2. **Sizes.** Proved: the agreed sizes are never larger than the client proposed, and they're the ones that the Init response is made from. No message is over the exceptional size, and only the answer to a Present of one record may be over the preferred size.
 3. **Batches.** Proved: a range that starts inside the named set gets that set's records from the position asked for, in order, unless its count is negative or its format isn't supported. The response stops early only when the next wouldn't fit, never before the first, and says to resume at the next. Only tested: how many records a Search asks for by its set bounds.
 4. **Large records.** Proved: a record is replaced by a diagnostic only if it wouldn't fit in that response by itself. It's 16 if a Present of just that record, with the same reference id, would send it, and otherwise 17.
@@ -135,6 +145,8 @@ These follow the rules in NOTES.md. The proofs trust Stet's libraries, and say n
 10. **Periods.** Proved: each record has its own object's span, and each relation finds exactly the records whose years fit the period, as the table above words it, and none that has no span. Every span is within the whole range of years, which is how always matches is searched. Only tested: reading the relation and the period from a query.
 11. **Dates.** Proved: if the file is accepted, an object has exactly the years that its line gives, and no span runs backwards, begins or ends in a year 0, or is outside the limits. Only tested: reading a date, that one which can't be read in full has no span, and that the file's years outrank it.
 12. **Spans and confidential locations.** Proved: if the file is accepted, moving the confidential objects changes neither the objects nor their line numbers, which are all that spans and the start-up message are made from. Only tested: what that message says.
+13. **Previous locations.** Proved: if the file is accepted, an object has exactly the previous location that its line gives, and it's searched as 5 and 8 say of any field. Only tested: that use 5001 picks that field, the `Previously` line, and that a previous location which isn't confidential is accepted.
+14. **Files without previous locations.** Only tested: that they give the same records and matches as before.
 
 The proofs begin at a request that has been decoded, and end at the values that a response is written from and its size in bytes. Reading requests and the bytes of responses are only tested, against a client with its own BER code. So are main's passing the loaded catalogue to each connection, the limits on a request, timeouts and shutdown.
 
