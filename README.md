@@ -131,9 +131,11 @@ A search looks inside Chinese, Japanese, Korean, Thai, Lao, Khmer and Burmese te
 | Half of those sessions for one address, once three quarters of them are taken | Close, for lack of resources |
 
 ## What's proved, and what's only tested
-These follow the rules in NOTES.md. The proofs trust Stet's libraries, and say nothing of timing.
+These follow the rules in NOTES.md. The proofs trust Stet's libraries, and say nothing of timing. What they say of the catalogue holds for any file that the server accepts. That it accepts a good file is only tested.
 
-1. **Confidential locations.** Proved: if the file is accepted, each record in it gives exactly one object, which has its location only if that's marked public. So moving the confidential objects changes nothing that the rest of the program is given, and no other code reads a file. The order of the file's lines doesn't show in the order of the records. Checked at every start, by a check that's proved to miss none: no previous location is the same as any line's confidential location, once both are split into words. Only tested: that splitting, that a location is confidential by default, that the log shows none, and that a file is refused if it repeats one in a public field in any other way. No proof keeps a location out of a title.
+1. **Confidential locations.** Proved: each record in the file gives exactly one object, which keeps its `location` only if that's marked public. So two files that differ only in their confidential locations give the same objects. No other code reads a file, and the order of the file's lines doesn't show in the order of the records. Only tested: that a location is confidential by default, and that the log shows none.
+
+   No proof keeps a confidential location out of the other fields, such as a title or a previous location. The server checks for that as it starts. Proved: it refuses a previous location that has exactly the same words, in the same order, as any line's confidential location. Only tested: splitting a location into words, and the other checks. Punctuation can change the words, so "Store B12" isn't recognized as "Store B-12".
 2. **Sizes.** Proved: the agreed sizes are never larger than the client proposed, and they're the ones that the Init response is made from. No message is over the exceptional size, and only the answer to a Present of one record may be over the preferred size.
 3. **Batches.** Proved: a range that starts inside the named set gets that set's records from the position asked for, in order, unless its count is negative or its format isn't supported. The response stops early only when the next wouldn't fit, never before the first, and says to resume at the next. Only tested: how many records a Search asks for by its set bounds.
 4. **Large records.** Proved: a record is replaced by a diagnostic only if it wouldn't fit in that response by itself. It's 16 if a Present of just that record, with the same reference id, would send it, and otherwise 17.
@@ -143,9 +145,9 @@ These follow the rules in NOTES.md. The proofs trust Stet's libraries, and say n
 8. **Text without spaces.** Proved: once a word and a field have been split into unspaced letters and the words between them, the word is found exactly where those stand side by side and in order in that field. Only tested: the splitting, which decides what's an unspaced letter, which marks go with it, and where spaces and punctuation separate.
 9. **Whole words.** Only tested: that every whole word of a field is still found, and that English, Hebrew, Arabic and Hindi aren't searched inside their words.
 10. **Periods.** Proved: each record has its own object's span, and each relation finds exactly the records whose years fit the period, as the table above words it, and none that has no span. Every span is within the whole range of years, which is how always matches is searched. Only tested: reading the relation and the period from a query.
-11. **Dates.** Proved: if the file is accepted, an object has exactly the years that its line gives, and no span runs backwards, begins or ends in a year 0, or is outside the limits. Only tested: reading a date, that one which can't be read in full has no span, and that the file's years outrank it.
-12. **Spans and confidential locations.** Proved: if the file is accepted, moving the confidential objects changes neither the objects nor their line numbers, which are all that spans and the start-up message are made from. Only tested: what that message says.
-13. **Previous locations.** Proved: if the file is accepted, an object has exactly the previous location that its line gives, and it's searched as 5 and 8 say of any field. Only tested: that use 5001 picks that field, the `Previously` line, and that a previous location which isn't confidential is accepted.
+11. **Dates.** Proved: an object has exactly the `earliest_year` and `latest_year` that its line gives, and no span runs backwards, begins or ends in a year 0, or is outside the limits. Only tested: reading a span from a date, that a date which can't be read in full has none, and that the line's years outrank its date.
+12. **Spans and confidential locations.** Proved: two files that differ only in their confidential locations give the same objects and line numbers, which are all that spans and the start-up message are made from. Only tested: what that message says.
+13. **Previous locations.** Proved: an object has exactly the previous location that its line gives, and what's proved in 5 and 8 holds for this field too. Only tested: that use 5001 searches it, that a search of any field includes it, and the `Previously` line.
 14. **Files without previous locations.** Only tested: that they give the same records and matches as before.
 
 The proofs begin at a request that has been decoded, and end at the values that a response is written from and its size in bytes. Reading requests and the bytes of responses are only tested, against a client with its own BER code. So are main's passing the loaded catalogue to each connection, the limits on a request, timeouts and shutdown.
