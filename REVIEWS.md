@@ -56,3 +56,40 @@ Each of these was seen. They keep to README.md and NOTES.md, but could hurt a us
 - **500,000 records:** one session held 256 full sets and fetched every record. While one address ran the heaviest query in all 177 sessions that it could get, another's searches took under 10 ms.
 
 Nobody else's Z39.50 client was tried.
+
+## 2027-01-06, of 820492c
+One new bug, a small one, seen in the built server. The code hasn't changed since the review above, so its two bugs are still there.
+
+### Bug 3: a kana loses its voicing mark if a space comes between them
+Input:
+
+    {"title": "カ \u3099ラス"}
+    {"title": "カラス"}
+
+The first title is `ガラス` (glass) with a space between `カ` and its mark. That's what Unicode's NFKC makes of the older spelling `カ゛ラス`. The second is "crow".
+
+**Right answer:** `ガラス` finds the glass, and `カラス` only the crow. NOTES.md says that "a space between a letter and its mark doesn't count", and that this mark is part of the spelling and isn't an accent.
+
+**What it did:** `ガラス` found nothing, and `カラス` found both. Likewise `ハ \u309aン` is found by `ハン` and not by `パン`. The same space is handled rightly in Thai, and in the half-width `ｶ ﾞﾗｽ`.
+
+The start-up check misses it too, though it catches the Thai form. This line is accepted, and its record shows where the ring is kept:
+
+    {"title": "Ring", "location": "ガレージ3", "previous_location": "カ \u3099レージ3"}
+
+### For the owner to decide
+Each of these was seen. They keep to README.md and NOTES.md, but could hurt a user.
+- **An object's own confidential location is shown if it's slightly reworded.** One that's kept in `Vault 3, shelf 12` shows `Previously: Shelf 12, Vault 3`. One in `Vault 3` shows `Previously: Vault 03` or `Previously: Vault3`.
+- **`C19`, a common British way to write the 19th century, is read as circa AD 19.** Its span is 14 to 24, and start-up says nothing. So `19th century` misses a chair with that date, and `1st century` finds it. `C18-19` is 13 to 24. Should these have no span?
+- **`abbas` and `'Abbas` don't find `Shah ʿAbbas`,** though they find `Shah ‘Abbas` and `Shah ʻAbbas`. Neither `Qur'an` nor `quran` finds `Qurʾan`. Unicode has U+02BE and U+02BF as letters, but they're usual in transliterated Arabic, and few researchers can type them.
+- **A Kangxi radical isn't the character that it looks like.** Text copied from a PDF can have U+2F47 for `日`. Then `日本` doesn't find `⽇本`, and the term `⽇本` is searched as just `本`, so it finds `絵本`.
+- **A title's leading space or punctuation decides its order.** `"Zoo"` in quotes and `Zebra` after a space both come before `apple`, and `ʿAlam` comes after `Zebra`.
+- **A search goes on after its client hangs up.** With 500,000 Chinese records, one address sent 119 searches of about 5.5 s each, closing each connection at once. All four cores were busy for three minutes. Others were still served, but a search of 0.13 s took up to 5 s. Each heavy search had the truncated word `景德镇窑` 256 times, which was in five fields of every record.
+
+### What else was tried, and worked
+- **Timeouts, by the real clock:** a set was still there after 885 s of silence, and a silent session was closed at 900 s. A request sent a byte at a time over 25 s was answered, and a slower one was cut off at 30 s. A slow reader got all of 8 MB over 12 minutes.
+- **Callers at once:** 16 sessions ran 4,800 drawn queries of words, periods and saved sets, all using the same set names. Every count and record agreed with a separate model, and none showed a confidential location.
+- **Requests:** the edges of the set bounds, counts of 0 and 2^63 - 1, 100 nested operators with indefinite lengths, a segmented term, terms of 32,000 marks, 60 responses of 1 MiB asked for at once, and a client that closes its sending side early.
+- **Words and dates:** about 17,000 letters in upper case, lower case and decomposed, 67 pairs of spellings, and 60 dates. The only other oddities were rare ones, such as ligatures and Greek's iota subscript in capitals.
+- **Starting:** a restart on the same port, a port in use, a named pipe, a folder, odd JSON, and 2,000,000 Chinese records, where a search that took 22 s was still answered.
+
+Nobody else's Z39.50 client was tried.
