@@ -882,3 +882,13 @@ test "use 5001 has no relation but equal, there's no use 5002, and the session g
     }
   })
 }
+
+test "a previous location that isn't marked public doesn't give away a store" with scenarios {
+  previous = each("Vault 3, shelf 11", "Shelf 12, Vault 3")
+  ring = `{"title": "Ring", "location": "Vault 3, shelf 12", "previous_location": "`
+  with_catalogue(ring + previous + `"}`, () => {
+    _ = ask("a", init_request())
+    expect records_found(term("ring")) == ["Title: Ring\n"]
+    expect records_found(combine(1, term("vault"), previously("vault"))) == []
+  })
+}
