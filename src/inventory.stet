@@ -17,6 +17,7 @@ type Entry {
   location: Text = "",
   location_is_public: Bool = false,
   previous_location: Text = "",
+  previous_location_is_public: Bool = false,
 }
 
 Entry is Json { null_is_none = false }
@@ -88,7 +89,7 @@ spec fn record_line_numbers(contents: [u8]) -> [Int] {
   numbers_without_blanks(contents.parts('\n'), contents.parts('\n').size)
 }
 
-// The object has all of the entry's fields, except for a location that isn't marked as public.
+// The object has all of the entry's fields, except for each location that isn't marked as public.
 spec fn Entry.is_shown_as(self, object: Object) -> Bool {
   object.title == @title
     and object.maker == @maker
@@ -96,8 +97,12 @@ spec fn Entry.is_shown_as(self, object: Object) -> Bool {
     and object.years?.first == @earliest_year
     and object.years?.last == @latest_year
     and object.materials == @materials
-    and object.previous_location == @previous_location
     and if @location_is_public { object.location == @location } else { object.location.size == 0 }
+    and if @previous_location_is_public {
+      object.previous_location == @previous_location
+    } else {
+      object.previous_location.size == 0
+    }
 }
 
 // The entry's location is confidential, and is this place, whatever its case and punctuation.
@@ -188,14 +193,18 @@ fn publish(entries: [Entry]) -> List<Object> {
   entries.map(entry => entry.public_part())
 }
 
-// Two files give the same objects, wherever their confidential objects are kept, and whether or not
-// they record a location for those at all.
+// The two differ at most in the locations, present or previous, that aren't marked as public.
+spec fn Entry.differs_only_in_secret(self, other: Entry) -> Bool {
+  self == Entry { ..other, location: @location, previous_location: @previous_location }
+    and (not @location_is_public or @location == other.location)
+    and (not @previous_location_is_public or @previous_location == other.previous_location)
+}
+
+// Two files give the same objects, whatever their unmarked locations are, and whether or not they
+// record those at all.
 pub proof fn confidential_locations_change_nothing(a: [Entry], b: [Entry]) {
   require a.size == b.size
-  require every at, entry in a {
-    entry == b[at]
-      or (not entry.location_is_public and entry == Entry { ..b[at], location: entry.location })
-  }
+  require every at, entry in a { entry.differs_only_in_secret(b[at]) }
 
   claim publish(a) == publish(b)
 }
@@ -206,8 +215,7 @@ pub proof fn moving_confidential_objects_changes_nothing(a: [u8], b: [u8]) {
   require every at, line in record_lines(a) {
     json.decode_strict<Entry>(line) returns entry
       and json.decode_strict<Entry>(record_lines(b)[at]) returns other
-      and (entry == other
-        or (not entry.location_is_public and entry == Entry { ..other, location: entry.location }))
+      and entry.differs_only_in_secret(other)
   }
 
   claim if parse(a) returns first and parse(b) returns second {

@@ -21,6 +21,7 @@ data Thing {
   location: Word,
   is_public: Bool,
   previous: Word? = none,
+  is_previous_public: Bool? = none,
   date: Years? = none,
   is_doubtful: Bool = false,  // Its date ends with a question mark.
   given: Years? = none,
@@ -52,6 +53,10 @@ fn Years.spell(self) -> Text {
 
 fn Years.list(self) -> List<Int> {
   List.filled_by(@last - @first + 1, at => @first + at).filter(year => year != 0)
+}
+
+fn Thing.shown_previous(self) -> Word? {
+  if @is_previous_public == true { @previous } else { none }
 }
 
 fn Ask.encode(self) -> List<u8> {
@@ -91,6 +96,10 @@ fn catalogue_of(things: [Thing]) -> Catalogue {
     }
 
     if thing.previous is some(word) { file.add(`,"previous_location":"` + word.name + `"`) }
+    if thing.is_previous_public is some(mark) {
+      file.add(`,"previous_location_is_public":` + "{mark}")
+    }
+
     file.add(`,"location_is_public":` + "{thing.is_public}}\n")
   }
 
@@ -134,10 +143,10 @@ fn model_search(ask: Ask, things: [Thing], sets: Map<Name, List<Int>>) -> List<I
     :anywhere(word) => all.filter(
       at => things[at].title == word
         or (things[at].is_public and things[at].location == word)
-        or things[at].previous == word
+        or things[at].shown_previous() == word
     )
     :in_location(word) => all.filter(at => things[at].is_public and things[at].location == word)
-    :previously(word) => all.filter(at => things[at].previous == word)
+    :previously(word) => all.filter(at => things[at].shown_previous() == word)
     :dated(comparison, period) => all.filter(at => things[at].fits(comparison, period.list()))
     :saved(name) => sets.get(name)
     :joined(code, left, right) => {
@@ -197,6 +206,25 @@ test "moving the confidential objects changes no byte of any response" (
     Thing { ..thing, location }
   }))
 
+  var first = new_session(size), second = new_session(size)
+  for step in steps {
+    expect first.take_step(before, step) == second.take_step(after, step)
+  }
+}
+
+test "a previous location that isn't marked public changes no byte of any response" (
+  things: List<(Thing, Word?)>,
+  steps: List<Step>,
+  size: Small,
+) {
+  before = catalogue_of(things.map(((thing, _)) => thing))
+  after = catalogue_of(things.map(((thing, previous)) => if thing.is_previous_public == true {
+    thing
+  } else {
+    Thing { ..thing, previous }
+  }))
+
+  expect before.records == after.records
   var first = new_session(size), second = new_session(size)
   for step in steps {
     expect first.take_step(before, step) == second.take_step(after, step)
