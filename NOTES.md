@@ -1,14 +1,7 @@
 # Notes
 
 ## Open questions
-- What should happen when an object used to be in a place that's confidential, as when a bowl came out
-  of "Vault 3" and a ring is still there? The ticket shows every previous location, but rule 1 outranks
-  it, so the file is refused until that `previous_location` is removed. Quietly leaving the line out
-  would let the ring's location decide whether the bowl matches.
-- Should a previous location have to be marked public, as a current one does? The ticket has no such
-  mark, so the server can't tell a store from a gallery unless some line gives it as a confidential
-  location. It shows a store that's now empty, and "Vault 3, shelf 11" though "Vault 3, shelf 12" or
-  "Vault 3" is another object's confidential location.
+None.
 
 ## Rules that must always hold
 1. Nobody can learn a confidential location: not from a record, a hit count or the order of results.
@@ -29,13 +22,14 @@
     the file is refused for giving that location away.
 13. A search with use 5001 finds exactly the objects whose `Previously` line has the term's words.
 14. A file with no `previous_location` gives the same records and matches as it did before that field.
+15. A previous location that isn't marked public changes nothing that I can see: no record, hit count
+    or order.
 
 ## Other rules
 - Every byte of a response counts toward a size, the reference id too. The standard counts only the
   records, so one within a few dozen bytes of a limit gets a diagnostic that it might not elsewhere.
 - A location is confidential unless it's marked public, and its object looks like one with no
-  location. So it still shows its previous location.
-- A previous location counts as a public one, so no line may have it as a confidential location.
+  location. So it still shows a previous location that's marked public.
 - A partial mention of a confidential location is served, such as the title "Ring (Vault 3)" on a
   ring in "Vault 3, shelf 12". So is a mention in another object's fields. README.md has to warn of
   both.

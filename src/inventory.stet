@@ -171,9 +171,13 @@ fn Entry.public_part(self) -> Object {
     date: @date,
     materials: @materials,
     location,
-    previous_location: @previous_location,
+    previous_location: @public_previous_location(),
     years: @years(),
   }
+}
+
+fn Entry.public_previous_location(self) -> Str {
+  if @previous_location_is_public { @previous_location } else { "" }
 }
 
 fn Entry.years(self) -> Span? { span.between(try @earliest_year, try @latest_year) }
@@ -275,7 +279,7 @@ fn find_exposed_location(entries: [Entry]) -> (Size, Field, Size)? {
   claim if result is some((one, _, other)) { one < entries.size and other < entries.size }
   claim if result is none {
     every kept in entries {
-      every moved in entries { not kept.is_hidden_at(moved.previous_location) }
+      every moved in entries { not kept.is_hidden_at(moved.public_previous_location()) }
     }
   }
 
@@ -290,14 +294,14 @@ fn find_exposed_location(entries: [Entry]) -> (Size, Field, Size)? {
 
   for at, entry in entries {
     invariant every moved in entries[..at] {
-      not confidential.has(pieces_of(moved.previous_location))
+      not confidential.has(pieces_of(moved.public_previous_location()))
     }
 
     if entry.location_is_public and confidential.get(pieces_of(entry.location)) is some(other) {
       return (at, :location, other)
     }
 
-    if confidential.get(pieces_of(entry.previous_location)) is some(other) {
+    if confidential.get(pieces_of(entry.public_previous_location())) is some(other) {
       return (at, :previous_location, other)
     }
   }

@@ -59,7 +59,8 @@ test "a location that's only part of a longer word or number isn't given away" {
 
 test "every public field is checked, for the location and for control characters" {
   field = each(Field.maker, :date, :materials, :previous_location)
-  line = `{"title":"Ring","location":"Vault 3","` + field.name + `":"`
+  line =
+    `{"title":"Ring","location":"Vault 3","previous_location_is_public":true,"` + field.name + `":"`
   expect parse(line + `see vault 3"}`) fails BadLine { problem: :names_its_location(_), .. }
   for control in [`\u0000`, `\u001f`, `\u007f`, `\u009f`] {
     expect parse(line + control + `"}`) fails BadLine { problem: :control_character(_), .. }
@@ -73,7 +74,8 @@ test "every public field is checked, for the location and for control characters
 test "no field that's published can have any line break, and it may have any other character" {
   field = each(Field.all)
   title: Str = if field is :title { "" } else { `"title":"Ring",` }
-  start = `{` + title + `"location_is_public":true,"` + field.name + `":"a`
+  marks = `"location_is_public":true,"previous_location_is_public":true,"`
+  start = `{` + title + marks + field.name + `":"a`
   var escapes = "", others = ""
   for code in 0..0x10000 {
     c = Char.of(u32(code)) else continue
@@ -109,7 +111,11 @@ test "spaces between Chinese characters don't make it another location" {
   }
 }
 
-test "a previous location can't be where another object is kept confidentially" {
+fn public_previous(place: Str) -> Text {
+  `"previous_location_is_public":true,"previous_location":"` + place + `"`
+}
+
+test "a public previous location can't be where another object is kept confidentially" {
   (previous, location) = each(
     ("Vault 3", "Vault 3"),
     ("VAULT-3.", "vault  3"),
@@ -117,7 +123,7 @@ test "a previous location can't be where another object is kept confidentially" 
     ("3 号库房", "3号库房"),
   )
   now = each("", `"location":"Hall","location_is_public":true,`, `"location":"Attic",`)
-  moved = `{"title":"Jug",` + now + `"previous_location":"` + previous + `"}`
+  moved = `{"title":"Jug",` + now + public_previous(previous) + "}"
   kept = `{"title":"Ring","location":"` + location + `"}`
   expect parse("{moved}\n\n{kept}") fails BadLine {
     line_number: 1,
@@ -132,10 +138,18 @@ test "a previous location can't be where another object is kept confidentially" 
 
 test "a previous location needn't be anyone's now, and may share words with a confidential one" {
   location = each("", "?", "Gallery 5 store", "Gallery 50", "5")
-  moved = `{"title":"Jug","previous_location":"Gallery 5"}`
+  moved = `{"title":"Jug",` + public_previous("Gallery 5") + "}"
   kept = `{"title":"Ring","location":"` + location + `"}`
   expect parse("{moved}\n{kept}").objects.map(object => copy object.previous_location)
     == ["Gallery 5", ""]
+}
+
+test "an unmarked previous location may be any text, even a confidential location" (other: Text) {
+  previous = json.encode(each(other[..], "Vault 3", "Vault 4", "Vault\n3"))
+  mark = each("", `"previous_location_is_public":false,`)
+  start = `{"title":"Ring","location":"Vault 3"}` + "\n" + `{"title":"Cup",` + mark
+  expect parse(start + `"location":"Vault 4","previous_location":` + previous + "}")
+    == parse(start + `"location":"Vault 4"}`)
 }
 
 test "a numeral of any kind is part of a location" {
@@ -188,7 +202,8 @@ test "whatever the script, a file is refused if a record would show its confiden
   location = place.spell()
   text = (before?.spell() else "") + location + (after?.spell() else "")
   title: Str = if field is :title { "" } else { `"title":"Ring",` }
-  line = `{` + title + `"` + field.name + `":"` + text + `","location":"` + location + `"}`
+  start = `{"previous_location_is_public":true,` + title
+  line = start + `"` + field.name + `":"` + text + `","location":"` + location + `"}`
   expect parse(line) fails BadLine { problem: :names_its_location(_), .. }
 }
 

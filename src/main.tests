@@ -163,8 +163,14 @@ test "no other fault in the catalogue puts a location in the log" with scenarios
     (`{"title":" ","location":"Vault 3"}`, "its title is blank"),
     (`{"title":"Vault 3\n","location":"Vault 3"}`, "its title has a line break"),
     (`{"title":"Jug","location":"Vault 3","location_is_public":true}`, "its location is public"),
-    (`{"title":"Jug","previous_location":"Vault 3"}`, "its previous_location is public, but"),
-    (`{"title":"Jug","location":"Vault 4","previous_location":"Vault 4"}`, "its previous_location"),
+    (
+      `{"title":"Jug","previous_location":"Vault 3","previous_location_is_public":true}`,
+      "its previous_location is public, but",
+    ),
+    (
+      `{"title":"Jug","location":"Vault 4","previous_location":"Vault 4","previous_location_is_public":true}`,
+      "its previous_location",
+    ),
   )
   contents = `{"title":"Coin","location":"Vault 3"}` + "\n{line}"
   scenarios.run(main, autostart: false, files: [("bad.jsonl", contents.bytes)], () => {
@@ -785,11 +791,11 @@ test "the years that the file gives outrank the date" with scenarios {
 }
 
 const moved_objects: List<Text> = [
-  `{"title": "Bowl", "location": "Gallery 2", "location_is_public": true, "previous_location": "Gallery 5"}`,
+  `{"title": "Bowl", "location": "Gallery 2", "location_is_public": true, "previous_location": "Gallery 5", "previous_location_is_public": true}`,
   `{"title": "Jar", "materials": "stoneware", "location": "Gallery 5", "location_is_public": true}`,
-  `{"title": "Print", "date": "1831", "previous_location": "Gallery 2"}`,
-  `{"title": "Screen", "location": "Gallery 5", "location_is_public": true, "previous_location": "東洋館"}`,
-  `{"title": "Vase", "location": "東洋館", "location_is_public": true, "previous_location": ""}`,
+  `{"title": "Print", "date": "1831", "previous_location": "Gallery 2", "previous_location_is_public": true}`,
+  `{"title": "Screen", "location": "Gallery 5", "location_is_public": true, "previous_location": "東洋館", "previous_location_is_public": true}`,
+  `{"title": "Vase", "location": "東洋館", "location_is_public": true, "previous_location": "", "previous_location_is_public": true}`,
 ]
 
 fn with_moved_objects(scenario: fn()) {
@@ -826,19 +832,21 @@ test "a search of any field includes the previous location, and use 5000 doesn't
 
 test "an object that has gone into storage shows only where it used to be" with scenarios {
   location = each(`"location": "Vault 3", `, "")
-  with_catalogue(`{"title": "Bowl", ` + location + `"previous_location": "Gallery 5"}`, () => {
+  previous = `"previous_location": "Gallery 5", "previous_location_is_public": true}`
+  with_catalogue(`{"title": "Bowl", ` + location + previous, () => {
     _ = ask("a", init_request())
     expect records_found(term("gallery 5")) == ["Title: Bowl\nPreviously: Gallery 5\n"]
     expect records_found(term("vault")) == []
   })
 }
 
-test "a previous location that isn't one line of text stops the server from starting"
+test "a previous location has to be text, on one line if it's public, and its mark true or false"
     with scenarios {
   (value, reason) = each(
-    (`"Gallery\n5"`, "its previous_location has a line break"),
+    (`"Gallery\n5", "previous_location_is_public": true`, "its previous_location has a line break"),
     ("5", "it isn't a JSON object"),
     ("null", "it isn't a JSON object"),
+    (`"Gallery 5", "previous_location_is_public": 1`, "it isn't a JSON object"),
   )
   contents = `{"title": "Cup", "previous_location": ` + value + "}"
   scenarios.run(main, autostart: false, files: [("bad.jsonl", contents.bytes)], () => {
@@ -890,5 +898,50 @@ test "a previous location that isn't marked public doesn't give away a store" wi
     _ = ask("a", init_request())
     expect records_found(term("ring")) == ["Title: Ring\n"]
     expect records_found(combine(1, term("vault"), previously("vault"))) == []
+  })
+}
+
+fn register(bowl_extra: Str = "", vase_mark: Str = "true") -> Text {
+  lines: List<Text> = [
+    `{"title": "Bowl", "location": "Gallery 2", "location_is_public": true, `
+      + bowl_extra
+      + `"previous_location": "Vault 3, shelf 12"}`,
+    `{"title": "Cup", "location": "Vault 4", "previous_location": "Gallery 2", "previous_location_is_public": true}`,
+    `{"title": "Jar", "previous_location": "Gallery 2", "previous_location_is_public": false}`,
+    `{"title": "Ring", "location": "Vault 3, shelf 12", "previous_location": "Vault 3, shelf 11"}`,
+    `{"title": "Vase", "previous_location_is_public": ` + vase_mark + "}",
+  ]
+  lines.join("\n")
+}
+
+test "a register's export loads as it is, and shows only what's marked public" with scenarios {
+  with_catalogue(register(), () => {
+    _ = ask("a", init_request())
+    expect ["bowl", "cup", "jar", "ring", "vase"].flat_map(word => records_found(term(word))) == [
+      "Title: Bowl\nLocation: Gallery 2\n",
+      "Title: Cup\nPreviously: Gallery 2\n",
+      "Title: Jar\n",
+      "Title: Ring\n",
+      "Title: Vase\n",
+    ]
+    expect titles_found(previously("vault")) == [] and titles_found(term("vault")) == []
+    expect titles_found(previously("gallery")) == ["Cup"]
+    expect titles_found(term("gallery")) == ["Bowl", "Cup"]
+  })
+}
+
+test "that export is refused if a store is marked public, or a mark is mistyped" with scenarios {
+  (contents, reason) = each(
+    (
+      register(`"previous_location_is_public": true, `),
+      "line 1 of the catalogue: its previous_location is public, but confidential on line 4",
+    ),
+    (register(vase_mark: `"yes"`), "line 5 of the catalogue: it isn't a JSON object"),
+    (register(vase_mark: "null"), "line 5 of the catalogue: it isn't a JSON object"),
+  )
+  scenarios.run(main, autostart: false, files: [("bad.jsonl", contents.bytes)], () => {
+    ended = run_command("--listen 127.0.0.1:8090 --catalogue bad.jsonl")
+    expect ended.exit_code == 1 and ended.stderr.contains(reason)
+    expect not (ended.stdout + ended.stderr).lower_ascii().contains("vault")
   })
 }

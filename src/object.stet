@@ -11,7 +11,7 @@ pub table Field     | label: Str {
   previous_location | "Previously"
 }
 
-// A field that isn't known is empty, and so is a location that's confidential.
+// A field that isn't known is empty, and so is either location unless it's marked public.
 pub data Object {
   title: Text,
   maker: Text,

@@ -45,7 +45,8 @@ def write_catalogue():
                 "materials": "oak, onyx, opal" if n % 2 else "oak, gold",
                 "location": f"Gallery {n % 50}" if n % 3 else f"Vault {n % 500}",
                 "location_is_public": n % 3 != 0,
-                "previous_location": f"Room {n % 70}" if n % 5 else "",
+                "previous_location": f"Room {n % 70}" if n % 5 else f"Vault {n % 500}" if n % 2 else "",
+                "previous_location_is_public": n % 10 != 5,
             }
             print(json.dumps(entry), file=file)
         for at, size in enumerate(LARGE_SIZES):
@@ -76,6 +77,7 @@ def search_previous_locations():
     moved = [n for n in range(RECORDS) if n % 5]
     assert session.search("s", "@attr 1=5001 room") == session.search("s", "room") == len(moved)
     assert session.search("s", "@attr 1=5000 room") == session.search("s", "@attr 1=5001 gallery") == 0
+    assert session.search("s", "vault") == 0
     expected = [(f"Title: Object {n:07}", "Previously: Room 12") for n in moved if n % 70 == 12]
     assert session.search("s", '@attr 1=5001 "room 12"') == len(expected)
     records = [record.splitlines() for record in session.present("s", 1, 1000)[0]]
