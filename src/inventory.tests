@@ -152,6 +152,62 @@ test "an unmarked previous location may be any text, even a confidential locatio
     == parse(start + `"location":"Vault 4"}`)
 }
 
+// The ways in which a file could publish its ring's confidential location.
+type Leak = own_title | own_previous | other_location | other_previous
+
+// A file that keeps a ring in `location`, and publishes `shown`.
+fn Leak.file(self, location: Str, shown: Str) -> Text {
+  title: Str = if self is :own_title { shown } else { "Ring" }
+  jug = "}\n" + `{"title":"Jug",`
+  rest: Text = match self {
+    :own_title => ""
+    :own_previous => "," + public_previous(shown)
+    :other_location => jug + `"location_is_public":true,"location":"` + shown + `"`
+    :other_previous => jug + public_previous(shown)
+  }
+
+  `{"title":"` + title + `","location":"` + location + `"` + rest + "}"
+}
+
+fn Leak.refusal(self) -> BadLine {
+  (line_number, problem) = match self {
+    :own_title => (1, Problem.names_its_location(:title))
+    :own_previous => (1, Problem.names_its_location(:previous_location))
+    :other_location => (2, Problem.confidential_on_line(:location, 1))
+    :other_previous => (2, Problem.confidential_on_line(:previous_location, 1))
+  }
+
+  BadLine { line_number, problem }
+}
+
+fn Leak.is_refused(self, location: Str, shown: Str) -> Bool {
+  _ = parse(@file(location, shown)) catch bad {
+    expect bad == @refusal()
+    return true
+  }
+
+  false
+}
+
+test "other punctuation or spaces don't make it another location" {
+  (leak, location, shown) = each(
+    (Leak.own_title, "Keeper's Safe", "Ring (Keepers Safe)"),
+    (Leak.own_title, "Keepers Safe", "Ring (Keeper's Safe)"),
+    (Leak.own_title, "Vault 3", "Ring in Vault3"),
+    (Leak.own_title, "Vault 3", "Ring in Va\u{200b}ult 3"),
+    (Leak.own_previous, "Store B-12", "Store B12"),
+    (Leak.other_location, "Store B-12", "Store B12"),
+    (Leak.other_previous, "H.S.V. 3", "HSV 3"),
+  )
+  expect leak.is_refused(location, shown)
+}
+
+test "a longer word or another number does" {
+  expect not Leak.own_title.is_refused("Store", "Restored ring")
+  expect not Leak.own_title.is_refused("Vault 3", "Ring (Vault 31)")
+  expect not Leak.other_location.is_refused("Case 1-12", "Case 11-2")
+}
+
 test "a numeral of any kind is part of a location" {
   expect parse(`{"title":"Ring ③","location":"③"}`) fails BadLine {
     problem: :names_its_location(:title),
