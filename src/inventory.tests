@@ -208,6 +208,91 @@ test "a longer word or another number does" {
   expect not Leak.other_location.is_refused("Case 1-12", "Case 11-2")
 }
 
+// A letter or a numeral, and what two spellings put after each of its characters.
+data Spaced { letter: u8, gaps: [u8; 2] }
+
+// The letters are decomposed, so a gap may come between a letter and its mark. Two digits are never
+// side by side.
+fn spell_spaced(letters: [Spaced], spelling: Size) -> Text {
+  alphabet = [
+    "a",
+    "B",
+    "é",
+    "й",
+    "x3",
+    "Ⅷ",
+    "½",
+    "庫",
+    "ガ",
+    "장",
+    "ธิ",
+    "\u{0bca}",
+    "أ",
+    "\u{16d69}",
+  ]
+  gaps = ["", " ", "-", "'", ". ", "’", "ʼ", "、", "\u{200b}", "\u{3000}", "\u{2060}", "\u{feff}"]
+  var text = ""
+  for spaced in letters {
+    decomposed = unicode.nfd(alphabet[Int(spaced.letter) % alphabet.size])
+    for c in decomposed.chars {
+      text.add("{c}{gaps[Int(spaced.gaps[spelling]) % gaps.size]}")
+    }
+  }
+
+  text
+}
+
+test "no change to a location's punctuation or spaces gets it past any check" (
+  first: Spaced,
+  others: List<Spaced>,
+) {
+  location = spell_spaced([first] + others, 0)
+  shown = spell_spaced([first] + others, 1)
+  for leak in Leak.all { expect leak.is_refused(location, shown) }
+  expect Leak.own_title.is_refused(location, "Ring 1 ({shown}) 2")
+}
+
+test "nor past the check of its years" {
+  location = each("30BC", "30 B.C.", "30bcto14", "t-o 14")
+  line = coin_with(`"earliest_year":-30,"latest_year":14,"location":"` + location + `"`)
+  expect parse(line) fails BadLine { problem: :years_name_its_location, .. }
+}
+
+// In these, "a" is a letter that has case, and "庫" is one that hasn't.
+fn short_texts(longest: Int) -> List<Text> {
+  if longest == 0 { return [] }
+  (short_texts(longest - 1) + [""]).flat_map(text => ["a", "1", "庫", "-"].map(end => text + end))
+}
+
+fn without_hyphens(chars: [Char]) -> Text {
+  var kept = ""
+  for at, c in chars {
+    if c == '1' and kept.ends_with("1") and chars[at - 1] == '-' { kept.push('-') }
+    if c != '-' { kept.push_char(c) }
+  }
+
+  kept
+}
+
+// Every stretch of the text that cuts no word or number in two.
+fn stretches(chars: [Char]) -> List<Text> {
+  edges = List
+    .filled_by(chars.size + 1, at => Int(at))
+    .filter(at => at == 0 or at == chars.size or not chars[at - 1..at + 1].all(c => c is 'a' | '1'))
+  edges.flat_map(from => edges.filter(to => from < to).map(to => without_hyphens(chars[from..to])))
+}
+
+test "a short location is recognized in just the short texts where a plain model finds it" {
+  location = each(short_texts(3))
+  secret = without_hyphens(location.char_list())
+  for shown in short_texts(4) {
+    is_mentioned = not secret.is_empty() and stretches(shown.char_list()).has(secret)
+    is_same = not secret.is_empty() and without_hyphens(shown.char_list()) == secret
+    expect (shown, Leak.own_title.is_refused(location, shown)) == (shown, is_mentioned)
+    expect (shown, Leak.other_location.is_refused(location, shown)) == (shown, is_same)
+  }
+}
+
 test "a numeral of any kind is part of a location" {
   expect parse(`{"title":"Ring ③","location":"③"}`) fails BadLine {
     problem: :names_its_location(:title),
