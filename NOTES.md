@@ -24,6 +24,8 @@ None.
 14. A file with no `previous_location` gives the same records and matches as it did before that field.
 15. A previous location that isn't marked public changes nothing that I can see: no record, hit count
     or order.
+16. No change to the punctuation or spaces of a confidential location, except between two digits, gets
+    it past a start-up check.
 
 ## Other rules
 - Every byte of a response counts toward a size, the reference id too. The standard counts only the
@@ -74,9 +76,9 @@ None.
 - A day has to exist, but any fourth year has a 29 February, since a date may be Julian. A range of two
   days can run backwards within one year.
 - The first part of a range doesn't lend its era to the second, so `480 BC-450` ends in AD 450.
-- When the file is checked for a confidential location, case, accents and punctuation are ignored.
-  In a script that has case, the location has to be whole words, so "Store" isn't in "Restored". In
-  any other, such as Chinese or Arabic, it counts even in the middle of a word.
+- When the file is checked for a confidential location, a script that has no case, such as Chinese or
+  Arabic, mentions it even in the middle of a word. Punctuation or a space inside a letter, as before
+  its mark, is ignored too. A digit is a decimal one of any script, so "Room I-II" is "Room III".
 - A mark that's part of the spelling isn't an accent, so `й` doesn't find `и`, nor `ガ` `カ`, and the
   vowel signs of Hindi or Thai have to match.
 - `Ⅷ` is the same word as `VIII`. A numeral such as `½` or `²` is a word by itself, so `1/2` doesn't

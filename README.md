@@ -32,7 +32,9 @@ Only `title` is required. **A location is confidential unless `location_is_publi
 - the same location is public in one record and confidential in another
 - a record's public previous location is another's confidential location
 
-It can't recognize a location that's worded differently, given only in part, or mentioned in another object's fields, so keep locations out of the public fields.
+Those checks recognize a location whatever its case and accents, and with punctuation or spaces added or left out, so "Store B12" is "Store B-12". Between two digits they still separate two numbers, so "Case 1-12" isn't "Case 11-2". In a script that has case, a mention has to begin and end at the edges of words, so "Store" isn't in "Restored", nor "Vault 3" in "Vault 31".
+
+The server can't recognize a location that's worded differently, given only in part, or mentioned in another object's fields, so keep locations out of the public fields.
 
 A record is sent as a line for each field that it has, such as `Title: Teapot`. Results are in order of title.
 
@@ -45,7 +47,7 @@ It has to be text, and an empty one is the same as none. If it's marked public, 
 
 **A previous location is public only if `previous_location_is_public` is `true`,** whatever `location_is_public` is. Any other is ignored: it isn't shown, searched or compared at start-up, so a register's export loads as it is.
 
-Don't mark a store as public. The server won't start if a public previous location is the same as any line's confidential location, whatever its case, accents and punctuation, or if it contains its own line's. But it can't recognize a store that's now empty, another shelf of the same store, or a place within another object's location: "Vault 3, shelf 11" is shown if it's marked public, though other objects are in "Vault 3, shelf 12" or "Vault 3".
+Don't mark a store as public. The server won't start if a public previous location is the same as any line's confidential location, whatever its case, accents, punctuation and spaces, or if it contains its own line's. But it can't recognize a store that's now empty, another shelf of the same store, or a place within another object's location: "Vault 3, shelf 11" is shown if it's marked public, though other objects are in "Vault 3, shelf 12" or "Vault 3".
 
 ## Searching by period
 This finds the bowls that may have been made between 1700 and 1750, and then everything that's certainly of the 18th century:
@@ -137,7 +139,7 @@ These follow the rules in NOTES.md. The proofs trust Stet's libraries, and say n
 
 1. **Confidential locations.** Proved: each record in the file gives exactly one object, which keeps its `location` only if that's marked public. So two files that differ only in their confidential locations give the same objects. No other code reads a file, and the order of the file's lines doesn't show in the order of the records. Only tested: that a location is confidential by default, and that the log shows none.
 
-   No proof keeps a confidential location out of the other fields, such as a title or a public previous location. The server checks for that as it starts. Proved: it refuses a public previous location that has exactly the same words, in the same order, as any line's confidential location. Only tested: splitting a location into words, and the other checks. Punctuation can change the words, so "Store B12" isn't recognized as "Store B-12".
+   No proof keeps a confidential location out of the other fields, such as a title or a public previous location. The server checks for that as it starts. Proved: it refuses a public previous location that's the same as any line's confidential location, once both are reduced to their letters and numbers. Only tested: that reduction, and the other checks.
 2. **Sizes.** Proved: the agreed sizes are never larger than the client proposed, and they're the ones that the Init response is made from. No message is over the exceptional size, and only the answer to a Present of one record may be over the preferred size.
 3. **Batches.** Proved: a range that starts inside the named set gets that set's records from the position asked for, in order, unless its count is negative or its format isn't supported. The response stops early only when the next wouldn't fit, never before the first, and says to resume at the next. Only tested: how many records a Search asks for by its set bounds.
 4. **Large records.** Proved: a record is replaced by a diagnostic only if it wouldn't fit in that response by itself. It's 16 if a Present of just that record, with the same reference id, would send it, and otherwise 17.
@@ -152,6 +154,7 @@ These follow the rules in NOTES.md. The proofs trust Stet's libraries, and say n
 13. **Previous locations.** Proved: an object has exactly the previous location that its line gives if that's marked public, and otherwise none. So two files that differ only in their unmarked previous locations give the same objects. What's proved in 5 and 8 holds for this field too. Only tested: that use 5001 searches it, that a search of any field includes it, and the `Previously` line.
 14. **Files without previous locations.** Only tested: that they give the same records and matches as before.
 15. **Unmarked previous locations.** Proved: that they change no object, as in 13. Only tested: that a line with no mark counts as unmarked, and that such a location never gets a file refused.
+16. **Punctuation in a confidential location.** Only tested: with drawn spellings in many scripts, and every short case against a plain model.
 
 The proofs begin at a request that has been decoded, and end at the values that a response is written from and its size in bytes. Reading requests and the bytes of responses are only tested, against a client with its own BER code. So are main's passing the loaded catalogue to each connection, the limits on a request, timeouts and shutdown.
 

@@ -4,7 +4,7 @@ import io
 import json { Json }
 import ./object { Field, Object }
 import ./span { Span }
-import ./words { pieces_of }
+import ./words { mentions, place_key }
 
 // One line of the file.
 type Entry {
@@ -105,11 +105,11 @@ spec fn Entry.is_shown_as(self, object: Object) -> Bool {
     }
 }
 
-// The entry's location is confidential, and is this place, whatever its case and punctuation.
+// The entry's location is confidential, and is this place, however it's punctuated or spaced.
 spec fn Entry.is_hidden_at(self, place: Str) -> Bool {
   not @location_is_public
-    and pieces_of(@location).size > 0
-    and pieces_of(@location) == pieces_of(place)
+    and place_key(@location).size > 0
+    and place_key(@location) == place_key(place)
 }
 
 pub fn parse(contents: [u8]) -> Inventory uses nothing {
@@ -228,10 +228,11 @@ pub proof fn moving_confidential_objects_changes_nothing(a: [u8], b: [u8]) {
   }
 }
 
-// The location's pieces, or none if it's public or isn't recorded.
-fn Entry.secret_pieces(self) -> List<Text>? {
-  pieces = pieces_of(@location)
-  if @location_is_public or pieces.is_empty() { none } else { pieces }
+// The location's key, or none if it's public or isn't recorded.
+fn Entry.secret_key(self) -> Text? {
+  if @location_is_public { return none }
+  key = place_key(@location)
+  if key.is_empty() { none } else { key }
 }
 
 fn Entry.problem(self) -> Problem? {
@@ -242,19 +243,17 @@ fn Entry.problem(self) -> Problem? {
   gives_a_year = @earliest_year is not none or @latest_year is not none
   if gives_a_year and object.years is none { return :bad_years }
 
-  secret = @secret_pieces()
+  secret = @secret_key()
   for field in Field.all {
     text = object.field(field)
 
     // A line break could pass for another field in a plain-text record.
     if text.chars.any(is_control_or_line_break) { return :control_character(field) }
-    if secret is some(pieces) and has_run(pieces_of(text), pieces) {
-      return :names_its_location(field)
-    }
+    if secret is some(key) and mentions(text, key) { return :names_its_location(field) }
   }
 
-  if secret is some(pieces) and object.years is some(years) {
-    if has_run(pieces_of(years.in_words()), pieces) { return :years_name_its_location }
+  if secret is some(key) and object.years is some(years) {
+    if mentions(years.in_words(), key) { return :years_name_its_location }
   }
 
   none
@@ -262,14 +261,6 @@ fn Entry.problem(self) -> Problem? {
 
 fn is_control_or_line_break(c: Char) -> Bool {
   Int(c) < 0x20 or 0x7f <= Int(c) < 0xa0 or c is '\u{2028}' | '\u{2029}'
-}
-
-fn has_run(pieces: [Text], run: [Text]) -> Bool {
-  for start in 0..pieces.size - run.size + 1 {
-    if pieces[start..start + run.size] == run { return true }
-  }
-
-  false
 }
 
 // Finds an entry that would publish a location which another keeps confidential, the field that
@@ -283,25 +274,25 @@ fn find_exposed_location(entries: [Entry]) -> (Size, Field, Size)? {
     }
   }
 
-  var confidential = Map<List<Text>, Size>()
+  var confidential = Map<Text, Size>()
   for at, entry in reverse entries {
     invariant every kept in entries[at..] {
-      if kept.secret_pieces() is some(pieces) { confidential.has(pieces) }
+      if kept.secret_key() is some(key) { confidential.has(key) }
     }
 
-    confidential[entry.secret_pieces() else continue] = at
+    confidential[entry.secret_key() else continue] = at
   }
 
   for at, entry in entries {
     invariant every moved in entries[..at] {
-      not confidential.has(pieces_of(moved.public_previous_location()))
+      not confidential.has(place_key(moved.public_previous_location()))
     }
 
-    if entry.location_is_public and confidential.get(pieces_of(entry.location)) is some(other) {
+    if entry.location_is_public and confidential.get(place_key(entry.location)) is some(other) {
       return (at, :location, other)
     }
 
-    if confidential.get(pieces_of(entry.public_previous_location())) is some(other) {
+    if confidential.get(place_key(entry.public_previous_location())) is some(other) {
       return (at, :previous_location, other)
     }
   }

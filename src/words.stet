@@ -116,15 +116,38 @@ fn spell_numerals(text: Str) -> Text {
   spelled
 }
 
-// Splits text more finely, so that a phrase is found wherever a reader would see it. Chinese and
-// Thai have no spaces, and Korean and Hebrew join "in" to its noun. So only digits and letters that
-// have case stay together, and any other character of a word is a piece by itself.
-pub fn pieces_of(text: Str) -> List<Text> {
-  var pieces = List<Text>()
-  for word in words_of(text) {
+// Gives the same text however a place is punctuated or spaced, except between two digits.
+pub fn place_key(place: Str) -> Text { pieces_of(place).join("") }
+
+// Whether a reader would see, anywhere in the text, the place that has this key.
+pub fn mentions(text: Str, key: Str) -> Bool {
+  pieces = pieces_of(text)
+  for start in 0..pieces.size {
+    var rest = key
+    for piece in pieces[start..] {
+      rest = rest.strip_prefix(piece) else break
+      if rest.is_empty() { return true }
+    }
+  }
+
+  false
+}
+
+// Splits text wherever the mention of a place may begin or end. Chinese and Thai have no spaces,
+// and Korean and Hebrew join "in" to its noun. So only digits and letters that have case stay
+// together, and any other character of a word is a piece by itself. What's between two words is
+// left out, but between two digits it becomes a space, since 1-12 isn't 11-2.
+fn pieces_of(text: Str) -> List<Text> {
+  var pieces = List<Text>(), was_digit = false
+  for word in words_of(rejoin_letters(text)) {
+    if was_digit and word.decode_char(0) is some((first, _)) and unicode.is_digit(first) {
+      pieces.push(" ")
+    }
+
     var run = ""
     for c in word.chars {
-      if unicode.is_digit(c) or unicode.is_lower(c) or unicode.is_upper(c) {
+      was_digit = unicode.is_digit(c)
+      if was_digit or unicode.is_lower(c) or unicode.is_upper(c) {
         run.push_char(c)
       } else {
         pieces.push(replace(edit run, ""))
@@ -138,6 +161,33 @@ pub fn pieces_of(text: Str) -> List<Text> {
   pieces.retain(piece => not piece.is_empty())
   pieces
 }
+
+// A letter such as й or ガ may be written as several characters, and would fold to another letter
+// if punctuation or a space came between them. So this moves any such gap to the end of the letter.
+fn rejoin_letters(text: Str) -> Text {
+  var joined = "", gap = ""
+  for c in text.chars {
+    if not is_word_char(c) or is_apostrophe_letter(c) {
+      gap.push_char(c)
+      continue
+    }
+
+    if not gap.is_empty() and not continues_letter(c) {
+      joined.add(gap)
+      gap.clear()
+    }
+
+    joined.push_char(c)
+  }
+
+  joined
+}
+
+// Besides marks, Unicode composes Hangul's vowels and final consonants, and a vowel of Kirat Rai.
+fn continues_letter(c: Char) -> Bool { is_mark(c) or c is '\u{1161}'..='\u{11c2}' | '\u{16d67}' }
+
+// Unicode has these as letters.
+fn is_apostrophe_letter(c: Char) -> Bool { c is '\u{2bb}' | '\u{2bc}' }
 
 // Many scripts write their vowels as marks, so those are part of a word too.
 fn is_word_char(c: Char) -> Bool {
@@ -157,6 +207,7 @@ expect words_of("一九〇五") == ["一九〇五"]
 expect words_of("ガラス мой कुल") == ["ガラス", "мой", "कुल"]
 expect words_of(" -- ").is_empty()
 expect pieces_of("第12収蔵庫, Shelf 3b") == ["第", "12", "収", "蔵", "庫", "shelf", "3b"]
+expect place_key("H.S.V. 3, case 1-12") == "hsv3case1 12"
 expect segments_of("伊万里bowl第112号") == ["伊", "万", "里", "bowl", "第", "112", "号"]
 
 expect runs_of("葛飾 北斎、Edo era 1831 年")
