@@ -138,6 +138,21 @@ test "circa adds five years on each side, and there's no year 0" {
   expect_no_spans(["c. 9995", "c. 9999995 BC"])
 }
 
+test "a short number is a century too, if it's alone before a range's century" {
+  expect_spans([("17-18th century", 1600, 1799), ("17 to 18th century", 1600, 1799)])
+  expect_spans([("c. 12-13th century", 1095, 1304), ("17-mid-18th century", 1600, 1766)])
+  expect_spans([("2-3rd century AD", 100, 299), ("5-4th century BC", -499, -300)])
+  expect_spans([("AD 50-2nd century", 50, 199), ("100-2nd century", 100, 199)])
+  expect_no_spans(["50-2nd century", "07-8th century", "late 17-18th century", "17-18 century"])
+}
+
+test "a short year or decade needs an era, unless it's a lone number or a shortened end" {
+  expect_no_spans(["C19", "c. 19", "C18-19", "12-1985", "25-220", "60s", "1st century-50"])
+  expect_spans([("AD 25-220", 25, 220), ("25-220 AD", 25, 220), ("AD 14-37", 14, 37)])
+  expect_spans([("c. 79 AD", 74, 84), ("79", 79, 79), ("1715-25", 1715, 1725)])
+  expect_spans([("618-907", 618, 907), ("c500", 495, 505)])
+}
+
 type Third = early | mid | late
 type Nth = Int where 1 <= it <= 20
 type Digits = Int where 1 <= it <= 2100

@@ -790,6 +790,23 @@ test "the years that the file gives outrank the date" with scenarios {
   })
 }
 
+test "short numbers don't put an object in the 1st century" with scenarios {
+  lines = [
+    `{"title": "Bowl", "date": "17-18th century"}`,
+    `{"title": "Chair", "date": "C19"}`,
+    `{"title": "Coin", "date": "AD 79"}`,
+    `{"title": "Poster", "date": "12-1985"}`,
+  ]
+  with_catalogue(lines.join("\n"), () => {
+    _ = ask("a", init_request())
+    expect titles_found(equal("1st century")) == ["Coin"]
+    expect logged_about_spans() == ["2 objects have a date but no span, on lines 2, 4"]
+    expect ask("a", search_request("s", equal("C19"))).refusal() == 126
+    expect titles_found(period(104, "17-18th century")) == ["Bowl"]
+    expect titles_found(term("C19", [(1, 30)])) == ["Chair"]
+  })
+}
+
 const moved_objects: List<Text> = [
   `{"title": "Bowl", "location": "Gallery 2", "location_is_public": true, "previous_location": "Gallery 5", "previous_location_is_public": true}`,
   `{"title": "Jar", "materials": "stoneware", "location": "Gallery 5", "location_is_public": true}`,
