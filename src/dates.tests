@@ -215,3 +215,62 @@ test "a date with anything else in it has no span" (form: Form, other: Char, at:
 
   expect_no_spans(["{date[..cut]}{each("?", ",", "x", "/")}{date[cut..]}"])
 }
+
+// A part that names no era, and its years if they're taken to be AD.
+data Bare { text: Text, first: Int, last: Int, is_short: Bool }
+
+fn bare_parts() -> List<Bare> {
+  var parts = List<Bare>()
+  for digits in ["1", "9", "10", "17", "60", "99", "100", "620", "0060", "1720"] {
+    first = digits.to_int() else panic("it's a number")
+    one = Bare { text: digits, first, last: first, is_short: digits.size <= 2 }
+    parts += [one, Bare { ..one, text: "{digits}年" }]
+    if first % 10 == 0 {
+      parts.push(Bare {
+        ..one,
+        text: "{digits}s",
+        last: if first == 100 { 199 } else { first + 9 },
+      })
+    }
+  }
+
+  for (nth, first, last) in [("1st", 1, 99), ("late 10th", 967, 999), ("18th", 1700, 1799)] {
+    parts.push(Bare { text: "{nth} century", first, last, is_short: false })
+  }
+
+  parts
+}
+
+test "no form of one part takes a short number for a year, unless that's all there is" {
+  for part in bare_parts() {
+    is_refused = part.is_short and part.text.to_int() is none
+    expect (part.text, read(part.text) is none) == (part.text, is_refused)
+    date = each("C", "c. ", "ca ", "circa ") + part.text
+    expect (date, read(date) is none) == (date, part.is_short)
+  }
+}
+
+test "nor does a range of any two forms, unless it names an era" {
+  era = each("", " AD")
+  for start in bare_parts() {
+    for end in bare_parts() {
+      date = "{start.text}-{end.text}{era}"
+      is_number = start.text.to_int() is not none
+      is_shortened =
+        is_number and start.text.size == 4 and end.text.size == 2 and end.text.to_int() is not none
+      expected = if era != "" and (end.text.ends_with("s") or end.text.ends_with("年")) {
+        none  // Those forms can't have an era.
+      } else if is_number and start.is_short and end.text.ends_with("century") {
+        between(max(100 * start.first - 100, 1), end.last)
+      } else if is_shortened {
+        between(start.first, start.first / 100 * 100 + end.last)
+      } else if era == "" and (start.is_short or end.is_short) {
+        none
+      } else {
+        between(start.first, end.last)
+      }
+
+      expect (date, read(date)) == (date, expected)
+    }
+  }
+}
