@@ -1,7 +1,8 @@
 # Notes
 
 ## Open questions
-None.
+- Is `79年` a lone number, as `79` is? It's taken not to be, so it has no span and start-up lists it,
+  since a short year with `年` is often a reign's, as in `昭和30年`.
 
 ## Rules that must always hold
 1. Nobody can learn a confidential location: not from a record, a hit count or the order of results.
@@ -72,7 +73,9 @@ None.
 - A date that's only spaces counts as no date. If every date has a span, start-up doesn't mention them.
 - In a date, any of Unicode's spaces is a space, and U+2010 and U+2011 are hyphens. No space is needed
   beside a number, as in `c1720` or `500BC`.
-- `20s` is AD 20 to 29. A number can't begin with 0 unless it has four digits, so `03-05` has no span.
+- A number can't begin with 0 unless it has four digits, so `AD 05` has no span. One that has four
+  needs no era, so `c. 0079` is 74 to 84.
+- An era in either part of a range lets both have short years, so `30 BC-14` ends in AD 14.
 - A day has to exist, but any fourth year has a 29 February, since a date may be Julian. A range of two
   days can run backwards within one year.
 - The first part of a range doesn't lend its era to the second, so `480 BC-450` ends in AD 450.

@@ -72,9 +72,10 @@ The record then has the line `Years: 27 BC to 14` after its date, which isn't se
 | Two of those, joined by a hyphen, an en dash or `to` | From the first's beginning to the second's end |
 | `c.`, `ca.` or `circa` before all of it | Five more years on each side |
 
-In a range, the first part may leave out the second's `century` or era, as in `5th-4th century BC`. After a bare four-digit year, two digits replace its last two, as in `1715-25`.
+In a range, the first part may leave out the second's `century` or era, as in `5th-4th century BC`. If the range ends in a century, a first part that's only a number of one or two digits is a century too, so `17-18th century` is 1600 to 1799. After a bare four-digit year, two digits replace its last two, as in `1715-25`.
 
-**The forms have limits.** `1905-12` is 1905 to 1912 and never December 1905, and `1900s` is a century and never a decade. These have no span:
+**The forms have limits.** `1905-12` is 1905 to 1912 and never December 1905, and `1900s` is a century and never a decade. A lone `79` is AD 79 and never 1979. `480-70 BC` ends in 70 BC and never 470 BC, since it has the form of `332-30 BC`. These have no span:
+- a date that names no era and gives a year or a decade in one or two digits, such as `C19`, `12-1985`, `25-220` or `60s`, except a lone number such as `79` and a shortened end such as `1715-25`
 - a range that runs backwards, such as `1798-02`, or that could end in either of two years, such as `1750-25 BC`
 - a date that reaches outside the years above, such as `c. 9999`, or a day that doesn't exist
 - any other wording, such as `1720?`, `before 1720`, `early 1700s`, `480s BC`, `10,000 BC`, `18th-century`, `17th-18th centuries` or `昭和30年`

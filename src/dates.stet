@@ -7,6 +7,7 @@ pub fn read(date: Str) -> Span? {
   lower = date.lower_ascii()
   tokens = tokens_of(lower)
   match tokens {
+    [digits] => year(try number(digits), :ad)  // A lone number is a year, however short.
     ["c" | "ca", ".", ..] => circa(try part_or_range(tokens[2..]))
     ["c" | "ca" | "circa", ..] => circa(try part_or_range(tokens[1..]))
     else => part_or_range(tokens)
@@ -22,7 +23,9 @@ fn circa(span: Span) -> Span? {
 
 // A part may have hyphens of its own, so each hyphen is tried as the one that joins two parts.
 fn part_or_range(tokens: [Str]) -> Span? {
-  if part_of(tokens).span() is some(span) { return span }
+  whole = part_of(tokens)
+  if whole.era is none and whole.has_short_year() { return none }
+  if whole.span() is some(span) { return span }
   for at, token in tokens {
     if token is not "-" | "–" | "to" { continue }
     if range(part_of(tokens[..at]), part_of(tokens[at + 1..])) is some(span) { return span }
@@ -33,8 +36,16 @@ fn part_or_range(tokens: [Str]) -> Span? {
 
 fn range(first: Part, second: Part) -> Span? {
   if first.is_day() and second.is_day() and first.tokens > second.tokens { return none }
+
+  // The 17 of "17-18th century" is a century too.
+  if first.is_short_number() and second.tokens is [.., "century"] {
+    return until(try years_of_century(try number(first.tokens[0]), second.era else :ad), second)
+  }
+
+  has_era = first.era is not none or second.era is not none
+  if not has_era and first.has_short_year() { return none }
   start = try first.span_before(second)
-  as_written = until(start, second)
+  as_written = if has_era or not second.has_short_year() { until(start, second) } else { none }
   full_year = expanded_year(first, second) else return as_written
   expanded = until(start, Part { tokens: [full_year], era: second.era })
   if second.era is none { return expanded }
@@ -135,6 +146,14 @@ fn Part.span_before(self, second: Part) -> Span? {
 
 fn Part.is_day(self) -> Bool { @tokens is [_, "-", _, "-", _] }
 
+fn Part.is_short_number(self) -> Bool { @era is none and @tokens is [digits] and digits.size <= 2 }
+
+// With no era in the date, it's more likely a century, a month or a year's last digits, as in
+// "C19", "12-1985" or "60s".
+fn Part.has_short_year(self) -> Bool {
+  @tokens is [digits] | [digits, "年" | "s"] and digits.size <= 2
+}
+
 // The number of a year or a century, in either era.
 type Count = Int where 1 <= it <= 9_999_999
 
@@ -180,6 +199,13 @@ fn century(tokens: [Str], era: Era) -> Span? {
     else => return none
   }
 
+  years_of_century(count, era, from, to)
+}
+
+// How far a year is into its century.
+type Offset = Int where 0 <= it <= 99
+
+fn years_of_century(count: Count, era: Era, from: Offset = 0, to: Offset = 99) -> Span? {
   // There's no year 0, so the first century of each era is a year short.
   match era {
     :ad => between(max(100 * (count - 1) + from, 1), 100 * (count - 1) + to)

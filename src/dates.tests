@@ -55,7 +55,8 @@ test "case, extra spaces and an abbreviation's full stops don't matter" {
     expect_spans([(date, -500, -500)])
   }
 
-  for date in ["A.D. 79", "ad79", "79 C.E.", "79\u{3000}年"] { expect_spans([(date, 79, 79)]) }
+  for date in ["A.D. 79", "ad79", "79 C.E."] { expect_spans([(date, 79, 79)]) }
+  expect_spans([("794\u{3000}年", 794, 794)])
   expect_spans([("MID \u{2011} 18TH  Century", 1733, 1766)])
 }
 
@@ -112,7 +113,7 @@ test "the first part may leave out the second's century or era" {
 
 test "two digits replace the last two of a bare year of four" {
   expect_spans([("1715-25", 1715, 1725), ("1701–02", 1701, 1702), ("1715 to 15", 1715, 1715)])
-  expect_spans([("1715-25 AD", 1715, 1725), ("1750-05 BC", -1750, -1705), ("15-25", 15, 25)])
+  expect_spans([("1715-25 AD", 1715, 1725), ("1750-05 BC", -1750, -1705), ("15-25 AD", 15, 25)])
   expect_spans([("3000-30 BC", -3000, -30), ("1750 BC-25 BC", -1750, -25)])
   expect_no_spans(["1798-02", "1715-5", "1715-725", "715-25", "AD 1715-25", "1710s-25", "1715-2a"])
   expect_no_spans(["1750-25 BC", "0001-00"])
@@ -132,7 +133,7 @@ test "circa adds five years on each side, and there's no year 0" {
 
   expect_spans([("c. 1715-25", 1710, 1730), ("c. early 18th century", 1695, 1737)])
   expect_spans([("c. A.D. 79", 74, 84), ("c. 500 BC", -505, -495), ("c. 9994", 9989, 9999)])
-  expect_spans([("c. 6", 1, 11), ("c. 5", -1, 10), ("c. 1", -5, 6)])
+  expect_spans([("c. AD 6", 1, 11), ("c. AD 5", -1, 10), ("c. AD 1", -5, 6)])
   expect_spans([("c. 6 BC", -11, -1), ("c. 5 BC", -10, 1), ("c. 1 BC", -6, 5)])
   expect_no_spans(["c.", "c. c. 1722", "circa. 1722", "1722 c.", "1700-c. 1750", "c. 1750-1745"])
   expect_no_spans(["c. 9995", "c. 9999995 BC"])
@@ -147,7 +148,7 @@ test "a short number is a century too, if it's alone before a range's century" {
 }
 
 test "a short year or decade needs an era, unless it's a lone number or a shortened end" {
-  expect_no_spans(["C19", "c. 19", "C18-19", "12-1985", "25-220", "60s", "1st century-50"])
+  expect_no_spans(["C19", "c. 19", "C18-19", "12-1985", "25-220", "60s", "79年", "1st century-50"])
   expect_spans([("AD 25-220", 25, 220), ("25-220 AD", 25, 220), ("AD 14-37", 14, 37)])
   expect_spans([("c. 79 AD", 74, 84), ("79", 79, 79), ("1715-25", 1715, 1725)])
   expect_spans([("618-907", 618, 907), ("c500", 495, 505)])
@@ -242,10 +243,11 @@ fn bare_parts() -> List<Bare> {
 }
 
 test "no form of one part takes a short number for a year, unless that's all there is" {
+  about = each("C", "c. ", "ca ", "circa ")
   for part in bare_parts() {
     is_refused = part.is_short and part.text.to_int() is none
     expect (part.text, read(part.text) is none) == (part.text, is_refused)
-    date = each("C", "c. ", "ca ", "circa ") + part.text
+    date = about + part.text.replace("late", " late")
     expect (date, read(date) is none) == (date, part.is_short)
   }
 }

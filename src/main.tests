@@ -743,8 +743,8 @@ test "a period may be BC, or circa" with scenarios {
     expect bowls(numeric_term(-475, equal_to_year)) == "J"
     expect bowls(period(104, "5th century BC")) == "J"
     expect bowls(equal("late 5th century BC")) == ""
-    expect bowls(equal("c. 19")) == "K"
-    expect bowls(equal("c. 20")) == ""
+    expect bowls(equal("c. AD 19")) == "K"
+    expect bowls(equal("c. AD 20")) == ""
   })
 }
 
