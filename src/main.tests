@@ -962,3 +962,27 @@ test "that export is refused if a store is marked public, or a mark is mistyped"
     expect not (ended.stdout + ended.stderr).lower_ascii().contains("vault")
   })
 }
+
+fn with_titles(titles: [Str], scenario: fn()) {
+  with_catalogue(titled(titles), () => {
+    _ = ask("a", init_request())
+    scenario()
+  })
+}
+
+test "a kana is the same at either width, and keeps its mark across a space" with scenarios {
+  spaced = "カ \u{3099}ラス"
+  with_titles(
+    ["ガラス", "ｶﾞﾗｽ", spaced, "カラス", "ｶﾗｽ", "がらす", "ハ \u{309a}ン", "ﾋﾞｰｽﾞ"],
+    () => {
+      for glass in ["ガラス", "ｶﾞﾗｽ", spaced] {
+        expect titles_found(term(glass)) == [spaced, "ガラス", "ｶﾞﾗｽ"]
+      }
+
+      for crow in ["カラス", "ｶﾗｽ"] { expect titles_found(term(crow)) == ["カラス", "ｶﾗｽ"] }
+      expect titles_found(term("パン")) == ["ハ \u{309a}ン"]
+      expect titles_found(term("ハン")) == []
+      expect records_found(term("ビーズ")) == ["Title: ﾋﾞｰｽﾞ\n"]
+    },
+  )
+}
