@@ -86,3 +86,42 @@ test "punctuation separates, even between spaces" {
   gap = each("、", "・", "-", "。", "（", "๚", "។", "။", " , ", "\u{200b}/")
   expect runs_of("{gap}瓷{gap}釉{gap}a{gap}") == [["瓷"], ["釉"], ["a"]]
 }
+
+// The two are read alike as a term, as a field and by the file's checks.
+fn expect_alike(one: Str, other: Str) {
+  expect (one, words_of(one)) == (one, words_of(other))
+  expect (one, runs_of(one)) == (one, runs_of(other))
+  expect (one, pieces_of(one)) == (one, pieces_of(other))
+}
+
+const half_width = "ｦｧｨｩｪｫｬｭｮｯｰｱｲｳｴｵｶｷｸｹｺｻｼｽｾｿﾀﾁﾂﾃﾄﾅﾆﾇﾈﾉﾊﾋﾌﾍﾎﾏﾐﾑﾒﾓﾔﾕﾖﾗﾘﾙﾚﾛﾜﾝﾞﾟ｡｢｣､･"
+const full_width = "ヲァィゥェォャュョッーアイウエオカキクケコサシスセソタチツテトナニヌネノハヒフヘホマミムメモヤユヨラリルレロワン\u{3099}\u{309a}。「」、・"
+
+test "any two katakana or their marks are read alike at either width" {
+  narrow = half_width.char_list()
+  wide = full_width.char_list()
+  gap = each("", " ", "a")
+  for first in 0..narrow.size {
+    for second in 0..narrow.size {
+      expected = "{wide[first]}{gap}{wide[second]}"
+      expect_alike("{narrow[first]}{gap}{narrow[second]}", expected)
+      expect_alike("{narrow[first]}{gap}{wide[second]}", expected)
+      expect_alike("{wide[first]}{gap}{narrow[second]}", expected)
+    }
+  }
+}
+
+test "every kana keeps its voicing mark across any spaces" {
+  kana = chars_where(c => unicode.is_letter(c) and unicode.script(c) is :hiragana | :katakana)
+  expect kana.size > 200
+  for space in [" ", "\u{a0}", "\u{200b}", " \u{200b}\u{3000}"] {
+    for mark in ["\u{3099}", "\u{309a}", "ﾞ", "ﾟ"] {
+      for letter in kana { expect_alike("{letter}{space}{mark}ン", "{letter}{mark}ン") }
+    }
+  }
+}
+
+test "a voicing mark joins no other words, and crosses no punctuation" {
+  expect words_of("tea \u{3099}bowl") == ["tea", "bowl"]
+  expect words_of("カ、 \u{3099}ラス") == ["カ", "ラス"]
+}
