@@ -27,6 +27,7 @@
     or order.
 16. No change to the punctuation or spaces of a confidential location, except between two digits, gets
     it past a start-up check.
+17. A search finds the same objects whether its katakana, or theirs, are half-width or full-width.
 
 ## Other rules
 - Every byte of a response counts toward a size, the reference id too. The standard counts only the
@@ -44,9 +45,13 @@
   or Burmese. A letter and its marks count as one. A word of a field may begin and end on either
   side of one, and spaces beside one don't count, though punctuation still separates.
 - The spaces that don't count are Unicode's and the zero-width space. A joiner such as U+200D or
-  U+2060 separates. A space between a letter and its mark doesn't count, but a word may end there.
-- Bopomofo and half-width katakana are unspaced, and `ｶﾞ` is one letter. The digits of Thai, Lao, Khmer
-  and Burmese aren't letters, so a number in them is matched whole.
+  U+2060 separates. A space between a letter and its mark doesn't count, but a word may end there,
+  unless it's a kana's voicing mark.
+- Bopomofo is unspaced. The digits of Thai, Lao, Khmer and Burmese aren't letters, so a number in them
+  is matched whole.
+- A voicing mark is only an accent if Unicode has no letter for it and its kana, so `セ` finds `セ゚` and
+  `ｾﾟ`. The spacing signs U+309B and U+309C are punctuation, so `ガラス` doesn't find `カ゛ラス`.
+- Titles are ordered as the file spells them, but for case and accents, so `ｶﾞﾗｽ` comes after `パン`.
 - A search that fails drops any old set of its name, as the standard says, unless it was the name
   that was refused or the replace indicator was off. A query may use the set that it replaces.
 - A Present that runs past the end of a set gets the records up to the end. One that starts outside

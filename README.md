@@ -114,6 +114,8 @@ A term matches a record that has all of its words in the chosen field, in any or
 
 A search looks inside Chinese, Japanese, Korean, Thai, Lao, Khmer and Burmese text. There a word may begin and end on either side of any letter, which includes its marks, and the field's spaces don't count beside such a letter. So `北斎` and `葛飾北斎` each find both "葛飾北斎" and "葛飾 北斎", and `1831` finds "1831年". The characters have to stand together and in order, in one field, and punctuation still separates them: `瓷釉` doesn't find "瓷、釉". Numbers and other scripts are matched by whole words, so `12号` doesn't find "第112号". With right truncation, the last word may end anywhere.
 
+Half-width katakana are the same letters as full-width ones, so `ガラス` finds "ｶﾞﾗｽ", and a kana keeps its voicing mark, U+3099 or U+309A, across a space. Hiragana and katakana are different. That holds for terms, for every field and for the start-up checks, and a record keeps the file's spelling.
+
 | Bib-1 attribute | Values |
 |-|-|
 | 1, use | 4 title; 1 or 1003 maker; 30 or 31 date; 1031 materials; 5000 public location; 5001 previous location; 1016, 1017 or 1035 any field, which is the default |
@@ -156,6 +158,7 @@ These follow the rules in NOTES.md. The proofs trust Stet's libraries, and say n
 14. **Files without previous locations.** Only tested: that they give the same records and matches as before.
 15. **Unmarked previous locations.** Proved: that they change no object, as in 13. Only tested: that a line with no mark counts as unmarked, and that such a location never gets a file refused.
 16. **Punctuation in a confidential location.** Only tested: with drawn spellings in many scripts, and every short case against a plain model.
+17. **Half-width katakana.** Only tested: that every pair of them gives the same words as at full width.
 
 The proofs begin at a request that has been decoded, and end at the values that a response is written from and its size in bytes. Reading requests and the bytes of responses are only tested, against a client with its own BER code. So are main's passing the loaded catalogue to each connection, the limits on a request, timeouts and shutdown.
 

@@ -4,7 +4,7 @@ import unicode
 
 // Returns the stretches of letters and numerals, in lower case and without accents.
 pub fn words_of(text: Str) -> List<Text> {
-  folded = fold(spell_numerals(text))
+  folded = fold(respell(text))
   unicode
     .split_where(folded, c => not is_word_char(c))
     .filter(word => not word.is_empty())
@@ -26,7 +26,7 @@ pub fn segments_of(word: Str) -> List<Text> {
 // Splits a field into *runs*, each of which is the segments that stand side by side. Punctuation
 // ends a run, and so do spaces that aren't beside an unspaced letter.
 pub fn runs_of(text: Str) -> List<List<Text>> {
-  folded = fold(spell_numerals(text))
+  folded = fold(respell(text))
   var runs = List<List<Text>>(), rest: Str = folded, was_unspaced = false
   while next_segment(rest) is some(segment) {
     is_joined = (was_unspaced or segment.is_unspaced) and segment.gap.chars.all(is_space)
@@ -102,11 +102,15 @@ fn is_accent(c: Char) -> Bool {
     and (unicode.script(c) is :inherited | :cyrillic or unicode.is_default_ignorable(c))
 }
 
-// Ⅷ becomes VIII. A numeral such as ½ or ² is set apart, so that "Bowl²" still has the word "bowl".
-fn spell_numerals(text: Str) -> Text {
+// Gives one spelling to what has several. Ⅷ becomes VIII, half-width katakana become full-width,
+// and a kana is joined to its voicing mark. A numeral such as ½ or ² is set apart, so that "Bowl²"
+// still has the word "bowl".
+fn respell(text: Str) -> Text {
   var spelled = ""
   for c in text.chars {
+    if c is '\u{3099}' | '\u{309a}' | 'ﾞ' | 'ﾟ' { drop_spaces_after_kana(edit spelled) }
     match unicode.category(c) {
+      _ if c is 'ｦ'..='ﾟ' => spelled.add(unicode.nfkc("{c}"))
       :letter_number => spelled.add(unicode.nfkc("{c}"))
       :other_number => spelled.add(" {c} ")
       else => spelled.push_char(c)
@@ -114,6 +118,13 @@ fn spell_numerals(text: Str) -> Text {
   }
 
   spelled
+}
+
+fn drop_spaces_after_kana(edit text: Text) {
+  var before = unicode.split_suffix_where(text, is_space).0
+  end = before.size
+  last = before.next_back() else return
+  if unicode.script(last) is :hiragana | :katakana { text.truncate(end) }
 }
 
 // Gives the same text however a place is punctuated or spaced, except between two digits.
