@@ -202,12 +202,13 @@ test "other punctuation or spaces don't make it another location" {
   expect leak.is_refused(location, shown)
 }
 
-test "nor does another spelling of its kana" {
+test "nor does another spelling of its kana or its apostrophes" {
+  expect Leak.other_location.is_refused("ʿAbbas Room", "Abbas Room")
   expect Leak.own_previous.is_refused("ｿｳｺ3", "ソウコ3")
   expect Leak.own_previous.is_refused("ガレージ3", "カ \u{3099}レージ3")
 }
 
-test "a longer word or another number does" {
+test "a longer word or another number is another location" {
   expect not Leak.own_title.is_refused("Store", "Restored ring")
   expect not Leak.own_title.is_refused("Vault 3", "Ring (Vault 31)")
   expect not Leak.other_location.is_refused("Case 1-12", "Case 11-2")

@@ -986,3 +986,18 @@ test "a kana is the same at either width, and keeps its mark across a space" wit
     },
   )
 }
+
+test "the signs for ayn and hamza count as apostrophes" with scenarios {
+  with_titles(["Shah ʿAbbas", "Shah Abbas", "Qurʾān leaf", "Qur'an stand"], () => {
+    for name in ["abbas", "'Abbas", "ʿAbbas"] {
+      expect titles_found(term(name)) == ["Shah Abbas", "Shah ʿAbbas"]
+    }
+
+    for name in ["Qur'an", "Qurʾan"] {
+      expect titles_found(term(name)) == ["Qur'an stand", "Qurʾān leaf"]
+    }
+
+    expect titles_found(term("quran")) == []
+    expect ask("a", search_request("s", term("ʿ"))).refusal() == 125
+  })
+}
