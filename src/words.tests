@@ -125,3 +125,12 @@ test "a voicing mark joins no other words, and crosses no punctuation" {
   expect words_of("tea \u{3099}bowl") == ["tea", "bowl"]
   expect words_of("カ、 \u{3099}ラス") == ["カ", "ラス"]
 }
+
+test "each sign that stands for an apostrophe is read as one, wherever it is" (parts: List<Text>) {
+  sign = each("ʿ", "ʾ", "ʻ", "ʼ", "‘", "’")
+  expect_alike(parts.join(sign), parts.join("'"))
+  neighbors = ["", " ", "a", "1", "北", "カ", "\u{3099}", "\u{304}"]
+  for before in neighbors {
+    for after in neighbors { expect_alike("{before}{sign}{after}", "{before}'{after}") }
+  }
+}
