@@ -51,7 +51,8 @@
   is matched whole.
 - A voicing mark is only an accent if Unicode has no letter for it and its kana, so `セ` finds `セ゚` and
   `ｾﾟ`. The spacing signs U+309B and U+309C are punctuation, so `ガラス` doesn't find `カ゛ラス`.
-- Titles are ordered as the file spells them, but for case and accents, so `ｶﾞﾗｽ` comes after `パン`.
+- Titles are ordered as the file spells them, but for case and accents, so `ｶﾞﾗｽ` comes after `パン`,
+  and `ʿAlam` after `Zebra`.
 - A search that fails drops any old set of its name, as the standard says, unless it was the name
   that was refused or the replace indicator was off. A query may use the set that it replaces.
 - A Present that runs past the end of a set gets the records up to the end. One that starts outside

@@ -114,7 +114,7 @@ A term matches a record that has all of its words in the chosen field, in any or
 
 A search looks inside Chinese, Japanese, Korean, Thai, Lao, Khmer and Burmese text. There a word may begin and end on either side of any letter, which includes its marks, and the field's spaces don't count beside such a letter. So `北斎` and `葛飾北斎` each find both "葛飾北斎" and "葛飾 北斎", and `1831` finds "1831年". The characters have to stand together and in order, in one field, and punctuation still separates them: `瓷釉` doesn't find "瓷、釉". Numbers and other scripts are matched by whole words, so `12号` doesn't find "第112号". With right truncation, the last word may end anywhere.
 
-Half-width katakana are the same letters as full-width ones, so `ガラス` finds "ｶﾞﾗｽ", and a kana keeps its voicing mark, U+3099 or U+309A, across a space. Hiragana and katakana are different. That holds for terms, for every field and for the start-up checks, and a record keeps the file's spelling.
+Half-width katakana are the same letters as full-width ones, so `ガラス` finds "ｶﾞﾗｽ", and a kana keeps its voicing mark, U+3099 or U+309A, across a space. Hiragana and katakana are different. The signs ʿ (U+02BF) and ʾ (U+02BE) separate words as an apostrophe does, so `abbas` finds "Shah ʿAbbas", and `Qur'an` finds "Qurʾan" though `quran` doesn't. All of that holds for terms, for every field and for the start-up checks, and a record keeps the file's spelling.
 
 | Bib-1 attribute | Values |
 |-|-|

@@ -102,14 +102,15 @@ fn is_accent(c: Char) -> Bool {
     and (unicode.script(c) is :inherited | :cyrillic or unicode.is_default_ignorable(c))
 }
 
-// Gives one spelling to what has several. Ⅷ becomes VIII, half-width katakana become full-width,
-// and a kana is joined to its voicing mark. A numeral such as ½ or ² is set apart, so that "Bowl²"
-// still has the word "bowl".
+// Gives one spelling to what has several. Ⅷ becomes VIII, ʿ an apostrophe and half-width katakana
+// full-width, and a kana is joined to its voicing mark. A numeral such as ½ or ² is set apart, so
+// that "Bowl²" still has the word "bowl".
 fn respell(text: Str) -> Text {
   var spelled = ""
   for c in text.chars {
     if c is '\u{3099}' | '\u{309a}' | 'ﾞ' | 'ﾟ' { drop_spaces_after_kana(edit spelled) }
     match unicode.category(c) {
+      _ if is_apostrophe_letter(c) => spelled.add("'")
       _ if c is 'ｦ'..='ﾟ' => spelled.add(unicode.nfkc("{c}"))
       :letter_number => spelled.add(unicode.nfkc("{c}"))
       :other_number => spelled.add(" {c} ")
@@ -197,8 +198,8 @@ fn rejoin_letters(text: Str) -> Text {
 // Besides marks, Unicode composes Hangul's vowels and final consonants, and a vowel of Kirat Rai.
 fn continues_letter(c: Char) -> Bool { is_mark(c) or c is '\u{1161}'..='\u{11c2}' | '\u{16d67}' }
 
-// Unicode has these as letters.
-fn is_apostrophe_letter(c: Char) -> Bool { c is '\u{2bb}' | '\u{2bc}' }
+// ʻ, ʼ, ʾ and ʿ count as apostrophes, though Unicode has them as letters.
+fn is_apostrophe_letter(c: Char) -> Bool { c is '\u{2bb}' | '\u{2bc}' | '\u{2be}' | '\u{2bf}' }
 
 // Many scripts write their vowels as marks, so those are part of a word too.
 fn is_word_char(c: Char) -> Bool {
