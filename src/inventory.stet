@@ -284,6 +284,7 @@ fn find_exposed_location(entries: [Entry]) -> (Size, Field, Size)? {
   }
 
   for at, entry in entries {
+    // No public previous location so far is a confidential one.
     invariant every moved in entries[..at] {
       not confidential.has(place_key(moved.public_previous_location()))
     }
