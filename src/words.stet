@@ -177,6 +177,7 @@ fn pieces_of(text: Str) -> List<Text> {
 // A letter such as й or ガ may be written as several characters, and would fold to another letter
 // if punctuation or a space came between them. So this moves any such gap to the end of the letter.
 fn rejoin_letters(text: Str) -> Text {
+  if text.is_ascii() { return text }
   var joined = "", gap = ""
   for c in text.chars {
     if not is_word_char(c) or is_apostrophe_letter(c) {
