@@ -3,6 +3,8 @@
 ## Open questions
 - Is `79年` a lone number, as `79` is? It's taken not to be, so it has no span and start-up lists it,
   since a short year with `年` is often a reign's, as in `昭和30年`.
+- Is rule 14 only about what `previous_location` changes? It's taken to be, so the rules for short
+  years, kana and apostrophes apply to a file that has no such field too.
 
 ## Rules that must always hold
 1. Nobody can learn a confidential location: not from a record, a hit count or the order of results.
@@ -85,9 +87,10 @@
 - A day has to exist, but any fourth year has a 29 February, since a date may be Julian. A range of two
   days can run backwards within one year.
 - The first part of a range doesn't lend its era to the second, so `480 BC-450` ends in AD 450.
-- When the file is checked for a confidential location, a script that has no case, such as Chinese or
-  Arabic, mentions it even in the middle of a word. Punctuation or a space inside a letter, as before
-  its mark, is ignored too. A digit is a decimal one of any script, so "Room I-II" is "Room III".
+- When the file is checked for a confidential location, one in a script that has no case, such as
+  Chinese or Arabic, counts even in the middle of a word. Punctuation or a space
+  inside a letter, as before its mark, is ignored too. A digit is a decimal one of any script, so
+  "Room I-II" is "Room III".
 - A mark that's part of the spelling isn't an accent, so `й` doesn't find `и`, nor `ガ` `カ`, and the
   vowel signs of Hindi or Thai have to match.
 - `Ⅷ` is the same word as `VIII`. A numeral such as `½` or `²` is a word by itself, so `1/2` doesn't

@@ -155,7 +155,7 @@ These follow the rules in NOTES.md. The proofs trust Stet's libraries, and say n
 11. **Dates.** Proved: an object has exactly the `earliest_year` and `latest_year` that its line gives, and no span runs backwards, begins or ends in a year 0, or is outside the limits. Only tested: reading a span from a date, that a date which can't be read in full has none, and that the line's years outrank its date.
 12. **Spans and confidential locations.** Proved: two files that differ only in their confidential locations give the same objects and line numbers, which are all that spans and the start-up message are made from. Only tested: what that message says.
 13. **Previous locations.** Proved: an object has exactly the previous location that its line gives if that's marked public, and otherwise none. So two files that differ only in their unmarked previous locations give the same objects. What's proved in 5 and 8 holds for this field too. Only tested: that use 5001 searches it, that a search of any field includes it, and the `Previously` line.
-14. **Files without previous locations.** Only tested: that they give the same records and matches as before.
+14. **Files without previous locations.** Only tested: that the field changes none of their records or matches.
 15. **Unmarked previous locations.** Proved: that they change no object, as in 13. Only tested: that a line with no mark counts as unmarked, and that such a location never gets a file refused.
 16. **Punctuation in a confidential location.** Only tested: with drawn spellings in many scripts, and every short case against a plain model.
 17. **Half-width katakana.** Only tested: that every pair of them gives the same words as at full width.
