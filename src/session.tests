@@ -1,5 +1,6 @@
 // These give a session generated requests, as bytes, and compare its answers with a plain model's.
 import ./agreement { MessageSize, Services }
+import ./catalogue_file { Line, file_of }
 import ./client {
   Node, SearchOptions, combine, element, present_request, result_set, search_request, term,
 }
@@ -81,29 +82,25 @@ fn Step.encode(self) -> List<u8> {
   }
 }
 
+fn load(lines: [Line]) -> Catalogue { Catalogue.new(inventory.parse(file_of(lines)).objects) }
+
 // Titles begin with their positions, which keeps the file's order. A confidential location shares
 // its words with the others, but is never the same as a public or a previous one.
-fn catalogue_of(things: [Thing]) -> Catalogue {
-  var file = ""
-  for at, thing in things {
-    location = if thing.is_public { "{thing.location}" } else { "{thing.location} store" }
-    file.add(`{"title":"` + "{at.zero_pad(4)} {thing.title}" + `","location":"` + location)
-    file.add(
-      `","date":"` + (thing.date?.spell() else "") + if thing.is_doubtful { `?"` } else { `"` }
-    )
-    if thing.given is some(years) {
-      file.add(`,"earliest_year":` + "{years.first}" + `,"latest_year":` + "{years.last}")
-    }
-
-    if thing.previous is some(word) { file.add(`,"previous_location":"` + word.name + `"`) }
-    if thing.is_previous_public is some(mark) {
-      file.add(`,"previous_location_is_public":` + "{mark}")
-    }
-
-    file.add(`,"location_is_public":` + "{thing.is_public}}\n")
+fn Thing.line(self, position: Int) -> Line {
+  Line {
+    title: "{position.zero_pad(4)} {@title}",
+    date: (@date?.spell() else "") + if @is_doubtful { "?" } else { "" },
+    earliest_year: @given?.first,
+    latest_year: @given?.last,
+    location: if @is_public { "{@location}" } else { "{@location} store" },
+    location_is_public: @is_public,
+    previous_location: @previous?.name,
+    previous_location_is_public: @is_previous_public,
   }
+}
 
-  Catalogue.new(inventory.parse(file).objects)
+fn catalogue_of(things: [Thing]) -> Catalogue {
+  load(List.filled_by(things.size, at => things[at].line(at)))
 }
 
 fn new_session(size: MessageSize, extra_for_one: Size = 0) -> Session {
@@ -234,9 +231,8 @@ test "a previous location that isn't marked public changes no byte of any respon
 // An object that the public can't tell from any other with its title. It may have no location.
 data Twin { title: Word, before: Word?, after: Word? }
 
-fn twin_line(title: Word, location: Word?) -> Text {
-  kept = if location is some(word) { `,"location":"` + "{word} store" + `"` } else { "" }
-  `{"title":"` + "{title}" + `"` + kept + "}"
+fn twin_line(title: Word, location: Word?) -> Line {
+  Line { title: title.name, location: location.map(word => "{word} store") }
 }
 
 // The second file goes shelf by shelf, so its lines move along with the objects.
@@ -245,11 +241,9 @@ test "objects that look alike give the same responses, whether they're kept toge
   steps: List<Step>,
   size: Small,
 ) {
-  first_file = twins.map(twin => twin_line(twin.title, twin.before))
+  before = load(twins.map(twin => twin_line(twin.title, twin.before)))
   by_shelf = twins.sorted_by(twin => twin.after.map(word => Int(word)) else -1)
-  second_file = by_shelf.map(twin => twin_line(twin.title, twin.after))
-  before = Catalogue.new(inventory.parse(first_file.join("\n")).objects)
-  after = Catalogue.new(inventory.parse(second_file.join("\n")).objects)
+  after = load(by_shelf.map(twin => twin_line(twin.title, twin.after)))
 
   var first = new_session(size), second = new_session(size)
   for word in Word.all {
@@ -274,14 +268,14 @@ test "resuming after a Search gives each match once, and a diagnostic says what 
   extra_for_one: u8,
   id_size: IdSize,
 ) {
-  var file = "", matches = List<Text>()
+  var lines = List<Line>(), matches = List<Text>()
   for at, (is_match, padding) in objects {
     title = "{at.zero_pad(4)} {if is_match { "pot" } else { "pan" }} {"x".repeat(padding)}"
-    file.add(`{"title":"` + title + `"}` + "\n")
+    lines.push(Line { title })
     if is_match { matches.push("Title: {title}\n") }
   }
 
-  collection = Catalogue.new(inventory.parse(file).objects)
+  collection = load(lines)
   id = element(0x82, "i".repeat(id_size))
   var session = new_session(size, extra_for_one), roomy = new_session(1 << 20)
   search = search_request("s", term("pot"), SearchOptions { bounds: (9999, 9999, 0), extra: id })
@@ -309,7 +303,7 @@ test "resuming after a Search gives each match once, and a diagnostic says what 
 
 // The records are as small as can be, so this is where cutting the count down could lose one.
 test "a Present of small records stops only when one more wouldn't fit" {
-  collection = Catalogue.new(inventory.parse((`{"title":"a"}` + "\n").repeat(200)).objects)
+  collection = load(List.filled(200, Line { title: "a" }))
   var roomy = new_session(1 << 20)
   search = search_request("s", term("a"))
   _ = roomy.ask(collection, search)
