@@ -1,4 +1,27 @@
 import unicode
+import ./catalogue_file { Line, file_of }
+
+fn parse_lines(lines: [Line]) -> Inventory { parse(file_of(lines)) }
+
+fn ring_in(location: Str) -> Line { Line { title: "Ring", location } }
+
+const jug = Line { title: "Jug" }
+
+// Puts the text in one of the line's fields, and marks it public if it's a location.
+fn Line.showing(take self, field: Field, text: Str) -> Line {
+  match field {
+    :title => Line { ..self, title: text }
+    :maker => Line { ..self, maker: text }
+    :date => Line { ..self, date: text }
+    :materials => Line { ..self, materials: text }
+    :location => Line { ..self, location: text, location_is_public: true }
+    :previous_location => Line {
+      ..self,
+      previous_location: text,
+      previous_location_is_public: true,
+    }
+  }
+}
 
 test "a location is confidential unless it's marked public" {
   objects = parse(
@@ -11,8 +34,8 @@ test "a location is confidential unless it's marked public" {
     ].join("\r\n")
   ).objects
   ring = Object { title: "Ring", maker: "", date: "", materials: "", location: "" }
-  jug = Object { title: "Jug", maker: "Ann", date: "1900", materials: "tin", location: "Hall" }
-  expect objects == [jug, ring, ring, ring]
+  shown = Object { title: "Jug", maker: "Ann", date: "1900", materials: "tin", location: "Hall" }
+  expect objects == [shown, ring, ring, ring]
 }
 
 test "a line that isn't a record is refused" {
@@ -46,8 +69,10 @@ test "nor can it in a language that puts no spaces around the location" {
     ("백자 수장고3에 보관", "수장고3"),
     ("קערה במחסן 3", "מחסן 3"),
   )
-  line = `{"title":"` + title + `","location":"` + location + `"}`
-  expect parse(line) fails BadLine { problem: :names_its_location(:title), .. }
+  expect parse_lines([Line { title, location }]) fails BadLine {
+    problem: :names_its_location(:title),
+    ..,
+  }
 }
 
 test "a location that's only part of a longer word or number isn't given away" {
@@ -59,36 +84,36 @@ test "a location that's only part of a longer word or number isn't given away" {
 
 test "every public field is checked, for the location and for control characters" {
   field = each(Field.maker, :date, :materials, :previous_location)
-  line =
-    `{"title":"Ring","location":"Vault 3","previous_location_is_public":true,"` + field.name + `":"`
-  expect parse(line + `see vault 3"}`) fails BadLine { problem: :names_its_location(_), .. }
-  for control in [`\u0000`, `\u001f`, `\u007f`, `\u009f`] {
-    expect parse(line + control + `"}`) fails BadLine { problem: :control_character(_), .. }
+  ring = ring_in("Vault 3")
+  naming = ring.showing(field, "see vault 3")
+  expect parse_lines([naming]) fails BadLine { problem: :names_its_location(_), .. }
+  for control in ["\0", "\u{1f}", "\u{7f}", "\u{9f}"] {
+    line = ring.showing(field, control)
+    expect parse_lines([line]) fails BadLine { problem: :control_character(_), .. }
   }
 
-  expect parse(line + `~ \u00a0"}`).objects[0].field(field) == "~ \u{a0}"
+  expect parse_lines([ring.showing(field, "~ \u{a0}")]).objects[0].field(field) == "~ \u{a0}"
 }
 
 // Unicode's own categories say what's a control character or a separator of lines, and it has
 // neither outside its first plane.
 test "no field that's published can have any line break, and it may have any other character" {
   field = each(Field.all)
-  title: Str = if field is :title { "" } else { `"title":"Ring",` }
-  marks = `"location_is_public":true,"previous_location_is_public":true,"`
-  start = `{` + title + marks + field.name + `":"a`
+  template = jug.showing(field, "a*").json()  // JSON's escapes take the place of the star.
   var escapes = "", others = ""
   for code in 0..0x10000 {
     c = Char.of(u32(code)) else continue
     escape = `\u` + code.hex(4)
     if unicode.category(c).label is "Cc" | "Zl" | "Zp" {
-      expect parse(start + escape + `b"}`) fails BadLine { problem: :control_character(_), .. }
+      line = template.replace("*", "{escape}b")
+      expect parse(line) fails BadLine { problem: :control_character(_), .. }
     } else {
       escapes.add(escape)
       others.push_char(c)
     }
   }
 
-  expect parse(start + escapes + `"}`).objects[0].field(field) == "a{others}"
+  expect parse(template.replace("*", escapes)).objects[0].field(field) == "a{others}"
 }
 
 test "a location can't be both public and confidential" {
@@ -111,10 +136,6 @@ test "spaces between Chinese characters don't make it another location" {
   }
 }
 
-fn public_previous(place: Str) -> Text {
-  `"previous_location_is_public":true,"previous_location":"` + place + `"`
-}
-
 test "a public previous location can't be where another object is kept confidentially" {
   (previous, location) = each(
     ("Vault 3", "Vault 3"),
@@ -122,9 +143,9 @@ test "a public previous location can't be where another object is kept confident
     ("Reserve", "Réserve"),
     ("3 号库房", "3号库房"),
   )
-  now = each("", `"location":"Hall","location_is_public":true,`, `"location":"Attic",`)
-  moved = `{"title":"Jug",` + now + public_previous(previous) + "}"
-  kept = `{"title":"Ring","location":"` + location + `"}`
+  now = each(jug, jug.showing(:location, "Hall"), Line { ..jug, location: "Attic" })
+  moved = now.showing(:previous_location, previous).json()
+  kept = ring_in(location).json()
   expect parse("{moved}\n\n{kept}") fails BadLine {
     line_number: 1,
     problem: :confidential_on_line(:previous_location, 3),
@@ -138,18 +159,16 @@ test "a public previous location can't be where another object is kept confident
 
 test "a previous location needn't be anyone's now, and may share words with a confidential one" {
   location = each("", "?", "Gallery 5 store", "Gallery 50", "5")
-  moved = `{"title":"Jug",` + public_previous("Gallery 5") + "}"
-  kept = `{"title":"Ring","location":"` + location + `"}`
-  expect parse("{moved}\n{kept}").objects.map(object => copy object.previous_location)
-    == ["Gallery 5", ""]
+  objects = parse_lines([jug.showing(:previous_location, "Gallery 5"), ring_in(location)]).objects
+  expect objects.map(object => copy object.previous_location) == ["Gallery 5", ""]
 }
 
 test "an unmarked previous location may be any text, even a confidential location" (other: Text) {
-  previous = json.encode(each(other[..], "Vault 3", "Vault 4", "Vault\n3"))
-  mark = each("", `"previous_location_is_public":false,`)
-  start = `{"title":"Ring","location":"Vault 3"}` + "\n" + `{"title":"Cup",` + mark
-  expect parse(start + `"location":"Vault 4","previous_location":` + previous + "}")
-    == parse(start + `"location":"Vault 4"}`)
+  previous_location = each(other[..], "Vault 3", "Vault 4", "Vault\n3")
+  mark = each<Bool?>(none, false)
+  ring = ring_in("Vault 3")
+  cup = Line { title: "Cup", location: "Vault 4", previous_location_is_public: mark }
+  expect parse_lines([ring, Line { ..cup, previous_location }]) == parse_lines([ring, cup])
 }
 
 // The ways in which a file could publish its ring's confidential location.
@@ -157,16 +176,13 @@ type Leak = own_title | own_previous | other_location | other_previous
 
 // A file that keeps a ring in `location`, and publishes `shown`.
 fn Leak.file(self, location: Str, shown: Str) -> Text {
-  title: Str = if self is :own_title { shown } else { "Ring" }
-  jug = "}\n" + `{"title":"Jug",`
-  rest: Text = match self {
-    :own_title => ""
-    :own_previous => "," + public_previous(shown)
-    :other_location => jug + `"location_is_public":true,"location":"` + shown + `"`
-    :other_previous => jug + public_previous(shown)
+  ring = ring_in(location)
+  match self {
+    :own_title => file_of([ring.showing(:title, shown)])
+    :own_previous => file_of([ring.showing(:previous_location, shown)])
+    :other_location => file_of([ring, jug.showing(:location, shown)])
+    :other_previous => file_of([ring, jug.showing(:previous_location, shown)])
   }
-
-  `{"title":"` + title + `","location":"` + location + `"` + rest + "}"
 }
 
 fn Leak.refusal(self) -> BadLine {
@@ -260,8 +276,8 @@ test "no change to a location's punctuation or spaces gets it past any check" (
 
 test "nor past the check of its years" {
   location = each("30BC", "30 B.C.", "30bcto14", "t-o 14")
-  line = coin_with(`"earliest_year":-30,"latest_year":14,"location":"` + location + `"`)
-  expect parse(line) fails BadLine { problem: :years_name_its_location, .. }
+  line = Line { title: "Coin", earliest_year: -30, latest_year: 14, location }
+  expect parse_lines([line]) fails BadLine { problem: :years_name_its_location, .. }
 }
 
 // In these, "a" is a letter that has case, and "庫" is one that hasn't.
@@ -290,10 +306,10 @@ fn stretches(chars: [Char]) -> List<Text> {
 
 test "a short location is recognized in just the short texts where a plain model finds it" {
   location = each(short_texts(3))
-  secret = without_hyphens(location.char_list())
+  key = without_hyphens(location.char_list())
   for shown in short_texts(4) {
-    is_mentioned = not secret.is_empty() and stretches(shown.char_list()).has(secret)
-    is_same = not secret.is_empty() and without_hyphens(shown.char_list()) == secret
+    is_mentioned = not key.is_empty() and stretches(shown.char_list()).has(key)
+    is_same = not key.is_empty() and without_hyphens(shown.char_list()) == key
     expect (shown, Leak.own_title.is_refused(location, shown)) == (shown, is_mentioned)
     expect (shown, Leak.other_location.is_refused(location, shown)) == (shown, is_same)
   }
@@ -305,8 +321,7 @@ test "a numeral of any kind is part of a location" {
     ..,
   }
 
-  public = `{"title":"Jug","location":"Room Ⅳ","location_is_public":true}`
-  expect parse(public + "\n" + `{"title":"Ring","location":"Room Ⅲ"}`).objects.size == 2
+  expect parse_lines([jug.showing(:location, "Room Ⅳ"), ring_in("Room Ⅲ")]).objects.size == 2
 }
 
 // Text in these scripts may run straight into a location, with no space or punctuation.
@@ -348,53 +363,49 @@ test "whatever the script, a file is refused if a record would show its confiden
   field = each(Field.title, :maker, :date, :materials, :previous_location)
   location = place.spell()
   text = (before?.spell() else "") + location + (after?.spell() else "")
-  title: Str = if field is :title { "" } else { `"title":"Ring",` }
-  start = `{"previous_location_is_public":true,` + title
-  line = start + `"` + field.name + `":"` + text + `","location":"` + location + `"}`
-  expect parse(line) fails BadLine { problem: :names_its_location(_), .. }
+  line = ring_in(location).showing(field, text)
+  expect parse_lines([line]) fails BadLine { problem: :names_its_location(_), .. }
 }
-
-fn coin_with(years: Str) -> Text { `{"title":"Coin",` + years + "}" }
 
 test "a line may give its years, up to the limits" {
   (first, last) = each((-30, 14), (1720, 1720), (-1, 1), (-9_999_999, 9999))
-  line = coin_with(`"earliest_year":` + "{first}" + `,"latest_year":` + "{last}")
-  expect parse(line).objects[0].years == Span { first, last }
+  line = Line { title: "Coin", earliest_year: first, latest_year: last }
+  expect parse_lines([line]).objects[0].years == Span { first, last }
 }
 
 test "a line is refused unless its years are both there, in order and within the limits" {
-  years = each(
-    `"earliest_year":-30`,
-    `"latest_year":14`,
-    `"earliest_year":15,"latest_year":14`,
-    `"earliest_year":0,"latest_year":14`,
-    `"earliest_year":-30,"latest_year":0`,
-    `"earliest_year":-10000000,"latest_year":14`,
-    `"earliest_year":-30,"latest_year":10000`,
-    `"earliest_year":-30,"latest_year":99999999999999999999`,
-    `"earliest_year":-30,"latest_year":14.0`,
-    `"earliest_year":true,"latest_year":14`,
-    `"earliest_year":null,"latest_year":null`,
+  line = each(
+    `{"title":"Coin","earliest_year":-30}`,
+    `{"title":"Coin","latest_year":14}`,
+    `{"title":"Coin","earliest_year":15,"latest_year":14}`,
+    `{"title":"Coin","earliest_year":0,"latest_year":14}`,
+    `{"title":"Coin","earliest_year":-30,"latest_year":0}`,
+    `{"title":"Coin","earliest_year":-10000000,"latest_year":14}`,
+    `{"title":"Coin","earliest_year":-30,"latest_year":10000}`,
+    `{"title":"Coin","earliest_year":-30,"latest_year":99999999999999999999}`,
+    `{"title":"Coin","earliest_year":-30,"latest_year":14.0}`,
+    `{"title":"Coin","earliest_year":true,"latest_year":14}`,
+    `{"title":"Coin","earliest_year":null,"latest_year":null}`,
   )
-  expect parse("\n{coin_with(years)}") fails BadLine { line_number: 2, problem: :bad_years }
+  expect parse("\n{line}") fails BadLine { line_number: 2, problem: :bad_years }
 }
 
 test "a record's years can't repeat its confidential location" {
-  years = `"earliest_year":1615,"latest_year":1868,"location":`
-  expect parse(coin_with(years + `"1868"`)) fails BadLine { problem: :years_name_its_location, .. }
-  expect parse(coin_with(years + `"Vault 1868"`)).objects.size == 1
-  expect parse(coin_with(years + `"1868","location_is_public":true`)).objects.size == 1
+  coin = Line { title: "Coin", earliest_year: 1615, latest_year: 1868, location: "1868" }
+  expect parse_lines([coin]) fails BadLine { problem: :years_name_its_location, .. }
+  expect parse_lines([Line { ..coin, location: "Vault 1868" }]).objects.size == 1
+  expect parse_lines([Line { ..coin, location_is_public: true }]).objects.size == 1
 }
 
 test "an object is listed by its line if it has a date, and neither that nor its years give a span" {
   lines = [
-    coin_with(`"date":"1720"`),
-    coin_with(`"date":"Edo"`),
+    `{"title":"Coin","date":"1720"}`,
+    `{"title":"Coin","date":"Edo"}`,
     "",
-    coin_with(`"date":"Edo","earliest_year":1615,"latest_year":1868`),
-    coin_with(`"location":"1720"`),
-    coin_with(`"date":" "`),
-    coin_with(`"date":"?","location":"1720"`),
+    `{"title":"Coin","date":"Edo","earliest_year":1615,"latest_year":1868}`,
+    `{"title":"Coin","location":"1720"}`,
+    `{"title":"Coin","date":" "}`,
+    `{"title":"Coin","date":"?","location":"1720"}`,
   ]
   expect parse(lines.join("\n")).lines_without_span() == [2, 7]
 }
