@@ -8,12 +8,29 @@ import ./client {
 
 const sample: [u8] = embed "../examples/objects.jsonl"
 
-fn with_catalogue(contents: [u8], scenario: fn()) {
+fn with_server(catalogue: [u8], scenario: fn()) {
   settings = ["--listen", "127.0.0.1:8090", "--catalogue", "objects.jsonl"]
-  scenarios.run(main, settings: settings, files: [("objects.jsonl", contents)], scenario)
+  scenarios.run(main, settings: settings, files: [("objects.jsonl", catalogue)], scenario)
 }
 
-fn with_server(scenario: fn()) { with_catalogue(sample, scenario) }
+// Runs the scenario once the connection "a" has opened a session.
+fn with_session(catalogue: [u8], scenario: fn()) {
+  with_server(catalogue, () => {
+    _ = ask("a", init_request())
+    scenario()
+  })
+}
+
+// Expects the server not to start, and to say why. These tests keep their confidential objects in
+// vaults, so it mustn't print that word.
+fn expect_refused(catalogue: [u8], reason: Str) {
+  scenarios.run(main, autostart: false, files: [("bad.jsonl", catalogue)], () => {
+    ended = run_command("--listen 127.0.0.1:8090 --catalogue bad.jsonl")
+    expect ended.exit_code == 1
+    expect ended.stderr.contains(reason)
+    expect not (ended.stdout + ended.stderr).lower_ascii().contains("vault")
+  })
+}
 
 // Sends bytes on the named connection, and returns the one message that comes back.
 fn ask(connection: Str, bytes: [u8]) -> Node {
@@ -29,7 +46,7 @@ fn close_reason(connection: Str, bytes: [u8]) -> Int? {
 }
 
 test "a Close is answered with a Close that has its reference id" with scenarios {
-  with_server(() => {
+  with_server(sample, () => {
     reply = write_bytes("a", hex("bf30 09 8202 6964 9f8153 01 00"), 1s)
     expect reply.bytes() == hex("bf30 12 8202 6964 9f8153 01 00 8307") + "goodbye".bytes
     expect reply.is_closed()
@@ -37,7 +54,7 @@ test "a Close is answered with a Close that has its reference id" with scenarios
 }
 
 test "a message may arrive a byte at a time, with an indefinite length" with scenarios {
-  with_server(() => {
+  with_server(sample, () => {
     for byte in hex("bf30 80 9f8153 01 00 00") {
       expect write_bytes("a", [byte], 200ms).bytes().is_empty()
     }
@@ -47,7 +64,7 @@ test "a message may arrive a byte at a time, with an indefinite length" with sce
 }
 
 test "a malformed, oversized or unsupported message is a protocol error" with scenarios {
-  with_server(() => {
+  with_server(sample, () => {
     expect close_reason("empty", hex("bf30 00")) == 6
     expect close_reason("zeros", hex("0000")) == 6
     expect close_reason("huge", hex("b4 84 7fffffff")) == 6
@@ -71,7 +88,7 @@ fn close_of_size(size: Int, is_indefinite: Bool) -> List<u8> {
 
 test "a request may have exactly 64 KiB, and no more" with scenarios {
   is_indefinite = each(false, true)
-  with_server(() => {
+  with_server(sample, () => {
     largest = close_of_size(65_536, is_indefinite)
     expect largest.size == 65_536
     expect close_reason("first", largest) == 0
@@ -84,7 +101,7 @@ test "a request may have exactly 64 KiB, and no more" with scenarios {
 }
 
 test "a client that stalls partway through a message is dropped" with scenarios {
-  with_server(() => {
+  with_server(sample, () => {
     _ = write_bytes("a", hex("bf30 09"), 1s)
     wait(30s)
     expect close_reason("a", []) == 7
@@ -92,7 +109,7 @@ test "a client that stalls partway through a message is dropped" with scenarios 
 }
 
 test "Init agrees on the version, the options and the sizes" with scenarios {
-  with_server(() => {
+  with_server(sample, () => {
     // This asks for 64 MiB and for services that are left out, and gives its own name.
     request =
       hex("b4 1e 8302 00e0 8403 00e9a2 8504 04000000 8604 04000000 9f6f 06") + "client".bytes
@@ -115,7 +132,7 @@ test "Init agrees on the version, the options and the sizes" with scenarios {
 
 test "Init is rejected if a size is too small or no version is shared" with scenarios {
   request = each(init_request(255, 4096), init_request(4096, -1), init_request(versions: "0010"))
-  with_server(() => {
+  with_server(sample, () => {
     reply = write_bytes("a", request, 1s)
     expect client.parse(reply.bytes()).map(node => node.at(0x8c).contents) == [[0]]
     expect reply.bytes().starts_with(hex("b5 3a 8303 00e000 8403 00c002 8502 0100 8602 0100"))
@@ -124,8 +141,7 @@ test "Init is rejected if a size is too small or no version is shared" with scen
 }
 
 test "an idle session is closed after 15 minutes" with scenarios {
-  with_server(() => {
-    _ = ask("a", init_request())
+  with_session(sample, () => {
     wait(14m, jumps: 2)
     expect not write_bytes("a", [], 1s).is_closed()
     wait(1m, jumps: 2)
@@ -134,8 +150,7 @@ test "an idle session is closed after 15 minutes" with scenarios {
 }
 
 test "a shutdown tells an idle client, and doesn't wait for it" with scenarios {
-  with_server(() => {
-    _ = ask("a", init_request())
+  with_session(sample, () => {
     since = checkpoint()
     send_sigterm()
     expect since.exit_codes() == [0]
@@ -147,11 +162,11 @@ test "a shutdown tells an idle client, and doesn't wait for it" with scenarios {
 test "a bad catalogue stops the server from starting, and the log shows no location"
     with scenarios {
   contents = `{"title":"Ring from Vault 3","location":"Vault 3"}`
-  scenarios.run(main, autostart: false, files: [("bad.jsonl", contents.bytes)], () => {
-    ended = run_command("--listen 127.0.0.1:8090 --catalogue bad.jsonl")
-    expect ended.exit_code == 1
-    expect ended.stderr.contains("line 1 of the catalogue: its title gives away")
-    expect not ended.stderr.contains("Vault")
+  expect_refused(contents, "line 1 of the catalogue: its title gives away")
+}
+
+test "a missing catalogue stops the server from starting" with scenarios {
+  scenarios.run(main, autostart: false, () => {
     expect run_command("--listen 127.0.0.1:8090 --catalogue missing.jsonl").exit_code == 1
   })
 }
@@ -173,12 +188,7 @@ test "no other fault in the catalogue puts a location in the log" with scenarios
     ),
   )
   contents = `{"title":"Coin","location":"Vault 3"}` + "\n{line}"
-  scenarios.run(main, autostart: false, files: [("bad.jsonl", contents.bytes)], () => {
-    ended = run_command("--listen 127.0.0.1:8090 --catalogue bad.jsonl")
-    expect ended.exit_code == 1
-    expect ended.stderr.contains("line 2 of the catalogue: {reason}")
-    expect not (ended.stdout + ended.stderr).lower_ascii().contains("vault")
-  })
+  expect_refused(contents, "line 2 of the catalogue: {reason}")
 }
 
 test "a line or paragraph separator is refused as a line feed is" with scenarios {
@@ -187,13 +197,10 @@ test "a line or paragraph separator is refused as a line feed is" with scenarios
     (`{"title": "Ring", "maker": "Ann\u2029Location: Gallery 9"}`, "maker"),
   )
   contents = `{"title": "Bowl"}` + "\n{line}"
-  scenarios.run(main, autostart: false, files: [("bad.jsonl", contents.bytes)], () => {
-    ended = run_command("--listen 127.0.0.1:8090 --catalogue bad.jsonl")
-    expect ended.exit_code == 1
-    expect ended.stderr.contains(
-      "line 2 of the catalogue: its {field} has a line break or another control character"
-    )
-  })
+  expect_refused(
+    contents,
+    "line 2 of the catalogue: its {field} has a line break or another control character",
+  )
 }
 
 fn hits(connection: Str, structure: [u8], name: Str = "default") -> Int? {
@@ -201,8 +208,7 @@ fn hits(connection: Str, structure: [u8], name: Str = "default") -> Int? {
 }
 
 test "a search and its response have the standard's bytes" with scenarios {
-  with_server(() => {
-    _ = ask("a", init_request())
+  with_session(sample, () => {
     bounds = "8d0100 8e0101 8f0100 900101 910131 b20a 9f6907 44656661756c74"
     title_is_bowl = "a017 bf6614 bf2c0a 3008 9f780101 9f790104 9f2d04 626f776c"
     request = hex("b6 80 {bounds} b580 a180 0607 2a8648ce130301 {title_is_bowl} 0000 0000 0000")
@@ -211,8 +217,7 @@ test "a search and its response have the standard's bytes" with scenarios {
 }
 
 test "a refusal has the standard's bytes, and its request's reference id" with scenarios {
-  with_server(() => {
-    _ = ask("a", init_request())
+  with_session(sample, () => {
     id = element(0x82, "id")
     no_such_set = "bf8102 0f 0607 2a8648ce130401 02011e 1a0174"
     search = search_request("s", result_set("t"), SearchOptions { extra: id })
@@ -225,8 +230,7 @@ test "a refusal has the standard's bytes, and its request's reference id" with s
 }
 
 test "each field can be searched, with AND, OR and AND-NOT" with scenarios {
-  with_server(() => {
-    _ = ask("a", init_request())
+  with_session(sample, () => {
     expect hits("a", term("durer albrecht", [(1, 1003)])) == 1
     expect hits("a", term("durer", [(1, 4)])) == 0
     expect hits("a", term("17", [(1, 30), (5, 1)])) == 3
@@ -244,8 +248,7 @@ test "each field can be searched, with AND, OR and AND-NOT" with scenarios {
 fn titled(titles: [Str]) -> Text { titles.map(title => `{"title":"` + title + `"}`).join("\n") }
 
 test "a fraction or a Roman numeral counts in a search" with scenarios {
-  with_catalogue(titled(["½ crown", "¼ crown", "Crown", "Henry Ⅶ", "Henry Ⅷ"]), () => {
-    _ = ask("a", init_request())
+  with_session(titled(["½ crown", "¼ crown", "Crown", "Henry Ⅶ", "Henry Ⅷ"]), () => {
     expect hits("a", term("½ crown")) == 1
     expect hits("a", combine(2, term("crown"), term("¼ crown"))) == 2
     expect hits("a", term("Henry Ⅷ")) == 1
@@ -260,10 +263,7 @@ test "a word is found whatever its case and accents, and however it's encoded" w
     ("T\u{fe20}S\u{fe21}arskoe Selo", "tsarskoe"),
     ("ⲀⲠⲀ ⲘⲎⲚⲀ", "ⲁⲡⲁ"),
   )
-  with_catalogue(titled([title]), () => {
-    _ = ask("a", init_request())
-    expect hits("a", term(typed)) == 1
-  })
+  with_session(titled([title]), () => { expect hits("a", term(typed)) == 1 })
 }
 
 const unspaced_objects: List<(Text, Text)> = [
@@ -279,12 +279,7 @@ const unspaced_objects: List<(Text, Text)> = [
   ("G", `{"title":"伊万里bowl第112号"}`),
 ]
 
-fn with_unspaced_objects(scenario: fn()) {
-  with_catalogue(unspaced_objects.map(((_, line)) => copy line).join("\n"), () => {
-    _ = ask("a", init_request())
-    scenario()
-  })
-}
+const unspaced_file = unspaced_objects.map(((_, line)) => copy line).join("\n")
 
 // Returns the letters of the objects that a search finds, which it tells by their titles.
 fn found(structure: [u8]) -> Text {
@@ -298,7 +293,7 @@ fn found(structure: [u8]) -> Text {
 }
 
 test "a name is found with or without its space, and a year beside its unit" with scenarios {
-  with_unspaced_objects(() => {
+  with_session(unspaced_file, () => {
     for name in ["北斎", "葛飾北斎", "北斎 葛飾"] { expect found(term(name, [(1, 1003)])) == "AB" }
     expect found(term("1831", [(1, 30)])) == "AB"
     expect found(term("斎北")) == ""
@@ -307,7 +302,7 @@ test "a name is found with or without its space, and a year beside its unit" wit
 }
 
 test "a word's characters have to stand together, in one field" with scenarios {
-  with_unspaced_objects(() => {
+  with_session(unspaced_file, () => {
     expect found(term("青花")) == "CD"
     expect found(term("碗")) == "D"
     expect found(combine(2, term("青花"), term("碗"))) == "C"
@@ -320,7 +315,7 @@ test "a word's characters have to stand together, in one field" with scenarios {
 }
 
 test "only a truncated word may end before a letter's mark, or inside a number" with scenarios {
-  with_unspaced_objects(() => {
+  with_session(unspaced_file, () => {
     for word in ["พระพุทธรูป", "สมาธิ"] { expect found(term(word)) == "E" }
     expect found(term("สมาธ")) == ""
     expect found(term("สมาธ", [(5, 1)])) == "E"
@@ -332,8 +327,7 @@ test "only a truncated word may end before a letter's mark, or inside a number" 
 }
 
 test "a space between a letter and its mark doesn't count, and still ends a word" with scenarios {
-  with_catalogue(titled(["สมาธ \u{0e34} ปาง"]), () => {
-    _ = ask("a", init_request())
+  with_session(titled(["สมาธ \u{0e34} ปาง"]), () => {
     for word in ["สมาธิ", "สมาธิปาง", "สมาธ"] { expect hits("a", term(word)) == 1 }
     expect hits("a", term("สมาธปาง")) == 0
   })
@@ -342,8 +336,7 @@ test "a space between a letter and its mark doesn't count, and still ends a word
 test "Hebrew, Arabic and Hindi are matched by whole words" with scenarios {
   (title, word, inside) =
     each(("קערה גדולה", "קערה", "ערה"), ("وعاء كبير", "كبير", "كب"), ("बुद्ध मूर्ति", "मूर्ति", "मूर्"))
-  with_catalogue(titled([title]), () => {
-    _ = ask("a", init_request())
+  with_session(titled([title]), () => {
     expect hits("a", term(word)) == 1
     expect hits("a", term(inside)) == 0
     expect hits("a", term(title.replace(" ", ""))) == 0
@@ -351,7 +344,7 @@ test "Hebrew, Arabic and Hindi are matched by whole words" with scenarios {
 }
 
 test "no character of a confidential location is found" with scenarios {
-  with_unspaced_objects(() => {
+  with_session(unspaced_file, () => {
     expect found(term("展厅")) == "D"
     expect found(term("号")) == "DG"
     for word in ["库房", "三", "库", "房", "三号", "号库", "三号库房"] {
@@ -361,8 +354,7 @@ test "no character of a confidential location is found" with scenarios {
 }
 
 test "a confidential location changes no hit count" with scenarios {
-  with_server(() => {
-    _ = ask("a", init_request())
+  with_session(sample, () => {
     expect hits("a", term("vault", [(1, 5000)])) == 0
     expect hits("a", term("shelf 12")) == 0
     expect hits("a", term("v", [(5, 1)])) == 0
@@ -372,8 +364,7 @@ test "a confidential location changes no hit count" with scenarios {
 
 test "a confidential location may have a line break, since it's never shown" with scenarios {
   line_break = each(`\n`, `\u2028`, `\u2029`)
-  with_catalogue(`{"title": "Ring", "location": "Vault` + line_break + `3"}`, () => {
-    _ = ask("a", init_request())
+  with_session(`{"title": "Ring", "location": "Vault` + line_break + `3"}`, () => {
     expect hits("a", term("ring")) == 1
     expect ask("a", present_request("default", 1, 1)).records() == ["Title: Ring\n"]
   })
@@ -381,10 +372,9 @@ test "a confidential location may have a line break, since it's never shown" wit
 
 test "two objects that look alike are two hits, wherever the second is kept" with scenarios {
   second = each(`,"location":"Vault 1"`, `,"location":"Vault 2"`, "")
-  with_catalogue(
+  with_session(
     `{"title":"Coin","location":"Vault 1"}` + "\n" + `{"title":"Coin"` + second + "}",
     () => {
-      _ = ask("a", init_request())
       expect hits("a", term("coin")) == 2
       expect ask("a", present_request("default", 1, 9)).records()
         == ["Title: Coin\n", "Title: Coin\n"]
@@ -393,8 +383,7 @@ test "two objects that look alike are two hits, wherever the second is kept" wit
 }
 
 test "a result set can be reused and replaced, but only with leave" with scenarios {
-  with_server(() => {
-    _ = ask("a", init_request())
+  with_session(sample, () => {
     expect hits("a", term("bowl"), "bowls") == 3
     expect hits("a", combine(2, result_set("bowls"), term("gold")), "bowls") == 2
 
@@ -411,7 +400,7 @@ test "a result set can be reused and replaced, but only with leave" with scenari
 }
 
 test "sessions that use the same name at once each keep their own set" with scenarios {
-  with_server(() => {
+  with_server(sample, () => {
     words = ["gold", "silver", "bowl"]
     counts = simulate(only: [], () => tasks.map_index(3, i => {
       _ = ask("client-{i}", init_request())
@@ -445,7 +434,7 @@ fn make_mischief(mischief: Mischief) {
 }
 
 test "a client is served while others send garbage, stall, hang up or stop reading" with scenarios {
-  with_catalogue(titles_of_sizes([9, 9, 20_000]), () => {
+  with_server(titles_of_sizes([9, 9, 20_000]), () => {
     since = checkpoint()
     _ = simulate(only: [], () => tasks.map_index(Mischief.all.size + 1, i => {
       if Mischief.all.get(i) is some(mischief) { return make_mischief(mischief) }
@@ -467,8 +456,7 @@ test "a client is served while others send garbage, stall, hang up or stop readi
 }
 
 test "a session may have 256 result sets, and can still replace one" with scenarios {
-  with_server(() => {
-    _ = ask("a", init_request())
+  with_session(sample, () => {
     for n in 0..256 { expect hits("a", term("bowl"), "{n}") == 3 }
     expect ask("a", search_request("256", term("bowl"))).refusal() == 112
     expect hits("a", term("gold"), "0") == 1
@@ -476,8 +464,7 @@ test "a session may have 256 result sets, and can still replace one" with scenar
 }
 
 test "a search needs the one database, a legal name, and what Init agreed" with scenarios {
-  with_server(() => {
-    _ = ask("a", init_request())
+  with_session(sample, () => {
     cases: List<(List<Text>, Int?)> = [
       (["DEFAULT"], none),
       (["books"], 235),
@@ -504,8 +491,7 @@ test "a search needs the one database, a legal name, and what Init agreed" with 
 }
 
 test "Present sends plain-text records, with no confidential location" with scenarios {
-  with_server(() => {
-    _ = ask("a", init_request())
+  with_session(sample, () => {
     _ = hits("a", term("bowl"), "1")
     expect ask("a", present_request("1", 1, 9)).records() == [
       "Title: Blue and white bowl\nMaker: Jingdezhen kilns\nDate: c. 1720\n"
@@ -536,7 +522,7 @@ fn summary(reply: Node) -> Text {
 
 test "Present stops at the preferred size, and a large record has to be asked for alone"
     with scenarios {
-  with_catalogue(titles_of_sizes([150, 150, 150, 600, 2000, 10]), () => {
+  with_server(titles_of_sizes([150, 150, 150, 600, 2000, 10]), () => {
     _ = ask("a", init_request(500, 1000))
     _ = hits("a", term("pot"), "s")
     expect summary(ask("a", present_request("s", 1, 6))) == "1, 2; next 3; status 2"
@@ -550,7 +536,7 @@ test "Present stops at the preferred size, and a large record has to be asked fo
 }
 
 test "a response that's full of diagnostics still says that it stopped early" with scenarios {
-  with_catalogue(titles_of_sizes([300; 9]), () => {
+  with_server(titles_of_sizes([300; 9]), () => {
     _ = ask("a", init_request(256, 256))
     _ = hits("a", term("pot"), "s")
     reply = ask("a", present_request("s", 1, 9))
@@ -559,8 +545,7 @@ test "a response that's full of diagnostics still says that it stopped early" wi
 }
 
 test "a Present that can't be served gets a diagnostic, and the session goes on" with scenarios {
-  with_server(() => {
-    _ = ask("a", init_request())
+  with_session(sample, () => {
     _ = hits("a", term("bowl"), "s")
     expect summary(ask("a", present_request("t", 1, 1))) == "; next 0; status 5"
     expect ask("a", present_request("t", 1, 1)).refusal() == 30
@@ -592,8 +577,7 @@ fn search_pots(bounds: (Int, Int, Int), extra: Str = "") -> Node {
 
 test "a Search sends all of a small set, some of a medium one and none of a large one"
     with scenarios {
-  with_catalogue(titles_of_sizes([9, 9, 9]), () => {
-    _ = ask("a", init_request())
+  with_session(titles_of_sizes([9, 9, 9]), () => {
     expect summary(search_pots((3, 4, 1))) == "1, 2, 3; next 0; status 0"
     expect summary(search_pots((2, 4, 2))) == "1, 2; next 3; status 0"
     expect summary(search_pots((2, 4, 9))) == "1, 2, 3; next 0; status 0"
@@ -606,7 +590,7 @@ test "a Search sends all of a small set, some of a medium one and none of a larg
 }
 
 test "a Search never uses the exceptional size, even for one record" with scenarios {
-  with_catalogue(titles_of_sizes([600, 150, 150, 150]), () => {
+  with_server(titles_of_sizes([600, 150, 150, 150]), () => {
     _ = ask("a", init_request(500, 1000))
     expect summary(search_pots((0, 9, 1))) == "diagnostic 16; next 2; status 0"
     expect summary(search_pots((9, 10, 0))) == "diagnostic 16, 2, 3; next 4; status 2"
@@ -615,8 +599,7 @@ test "a Search never uses the exceptional size, even for one record" with scenar
 
 test "a Search saves its set even if the records can't be sent in the form it asks for"
     with scenarios {
-  with_catalogue(titles_of_sizes([9, 9, 9]), () => {
-    _ = ask("a", init_request())
+  with_session(titles_of_sizes([9, 9, 9]), () => {
     odd_small_set = "bf6403 800158"
     expect search_pots((2, 4, 2), odd_small_set).records().size == 2
 
@@ -637,11 +620,7 @@ const coin = `{"title": "Coin", "date": "1900", "earliest_year": -30`
 test "a line with a bad latest year stops the server from starting" with scenarios {
   latest = each("", "-31", "0", "10000", "14.5", `"14"`)
   contents = coin + if latest.is_empty() { "}" } else { `, "latest_year": ` + latest + "}" }
-  scenarios.run(main, autostart: false, files: [("bad.jsonl", contents.bytes)], () => {
-    ended = run_command("--listen 127.0.0.1:8090 --catalogue bad.jsonl")
-    expect ended.exit_code == 1
-    expect ended.stderr.contains("line 1 of the catalogue: its earliest_year and latest_year must")
-  })
+  expect_refused(contents, "line 1 of the catalogue: its earliest_year and latest_year must")
 }
 
 // The date of each of the bowls A to M, and its other fields.
@@ -661,16 +640,13 @@ const bowl_fields: List<Text> = [
   `,"date":"1798-02"`,
 ]
 
-fn with_bowls(scenario: fn()) {
+fn bowl_file() -> Text {
   var file = ""
   for at, letter in "ABCDEFGHIJKLM".char_list() {
     file.add(`{"title":"Bowl ` + "{letter}" + `"` + bowl_fields[at] + "}\n")
   }
 
-  with_catalogue(file, () => {
-    _ = ask("a", init_request())
-    scenario()
-  })
+  file
 }
 
 fn logged_about_spans() -> List<Text> {
@@ -678,7 +654,7 @@ fn logged_about_spans() -> List<Text> {
 }
 
 test "start-up says which objects have a date but no span" with scenarios {
-  with_bowls(() => {
+  with_session(bowl_file(), () => {
     expect logged_about_spans() == ["2 objects have a date but no span, on lines 8, 13"]
   })
 }
@@ -691,8 +667,7 @@ test "start-up counts them all, and lists the first 20" with scenarios {
     (20, ["20 objects have a date but no span, on lines {first_20}"]),
     (21, ["21 objects have a date but no span, on lines {first_20} and others"]),
   )
-  with_catalogue("\n" + (`{"title":"Bowl","date":"Edo"}` + "\n").repeat(count), () => {
-    _ = ask("a", init_request())
+  with_session("\n" + (`{"title":"Bowl","date":"Edo"}` + "\n").repeat(count), () => {
     expect logged_about_spans() == expected
   })
 }
@@ -715,7 +690,7 @@ fn bowls(structure: [u8], name: Str = "default") -> Text {
 }
 
 test "equal with the structure of a year finds the objects that may date from it" with scenarios {
-  with_bowls(() => {
+  with_session(bowl_file(), () => {
     expect bowls(equal("1720")) == "ABCDEFG"
     expect bowls(equal("1728")) == "DEFG"
     expect bowls(term("1720", [(1, 30), (2, 3)])) == "AH"
@@ -723,7 +698,7 @@ test "equal with the structure of a year finds the objects that may date from it
 }
 
 test "a search can ask for what's before or after a period" with scenarios {
-  with_bowls(() => {
+  with_session(bowl_file(), () => {
     expect bowls(combine(0, period(4, "1730"), period(2, "1750"))) == "EFG"
     expect bowls(equal("1730 to 1750")) == "EFG"
     expect bowls(period(1, "1700")) == "FGJK"
@@ -732,14 +707,14 @@ test "a search can ask for what's before or after a period" with scenarios {
 }
 
 test "what's within a period can be saved and combined" with scenarios {
-  with_bowls(() => {
+  with_session(bowl_file(), () => {
     expect bowls(period(104, "18th century"), "a") == "ABCDE"
     expect bowls(combine(2, result_set("a"), period(104, "1715-1725"))) == "BDE"
   })
 }
 
 test "a period may be BC, or circa" with scenarios {
-  with_bowls(() => {
+  with_session(bowl_file(), () => {
     expect bowls(numeric_term(-475, equal_to_year)) == "J"
     expect bowls(period(104, "5th century BC")) == "J"
     expect bowls(equal("late 5th century BC")) == ""
@@ -749,7 +724,7 @@ test "a period may be BC, or circa" with scenarios {
 }
 
 test "always matches tells the objects that have a span from those that don't" with scenarios {
-  with_bowls(() => {
+  with_session(bowl_file(), () => {
     expect bowls(period(103, "")) == "ABCDEFGJKL"
     expect bowls(combine(2, term("bowl", [(1, 4)]), period(103, ""))) == "HIM"
   })
@@ -757,7 +732,7 @@ test "always matches tells the objects that have a span from those that don't" w
 
 test "a search by period that can't be served gets a diagnostic, and the session goes on"
     with scenarios {
-  with_bowls(() => {
+  with_session(bowl_file(), () => {
     for (structure, code) in [
       (equal("Edo"), 126),
       (period(1, "0"), 126),
@@ -774,7 +749,7 @@ test "a search by period that can't be served gets a diagnostic, and the session
 }
 
 test "a record shows only the years that the file gives, and they aren't words" with scenarios {
-  with_bowls(() => {
+  with_session(bowl_file(), () => {
     expect records_found(term("lacquer"))
       == ["Title: Bowl G\nDate: Edo period\nYears: 1615 to 1868\nMaterials: lacquer\n"]
     expect records_found(term("bowl a")) == ["Title: Bowl A\nDate: 1720\n"]
@@ -783,8 +758,7 @@ test "a record shows only the years that the file gives, and they aren't words" 
 }
 
 test "the years that the file gives outrank the date" with scenarios {
-  with_catalogue(coin + `, "latest_year": 14}`, () => {
-    _ = ask("a", init_request())
+  with_session(coin + `, "latest_year": 14}`, () => {
     expect records_found(equal("1 BC")) == ["Title: Coin\nDate: 1900\nYears: 30 BC to 14\n"]
     expect records_found(equal("1900")) == []
   })
@@ -797,8 +771,7 @@ test "short numbers don't put an object in the 1st century" with scenarios {
     `{"title": "Coin", "date": "AD 79"}`,
     `{"title": "Poster", "date": "12-1985"}`,
   ]
-  with_catalogue(lines.join("\n"), () => {
-    _ = ask("a", init_request())
+  with_session(lines.join("\n"), () => {
     expect titles_found(equal("1st century")) == ["Coin"]
     expect logged_about_spans() == ["2 objects have a date but no span, on lines 2, 4"]
     expect ask("a", search_request("s", equal("C19"))).refusal() == 126
@@ -807,27 +780,20 @@ test "short numbers don't put an object in the 1st century" with scenarios {
   })
 }
 
-const moved_objects: List<Text> = [
+const moved_objects = [
   `{"title": "Bowl", "location": "Gallery 2", "location_is_public": true, "previous_location": "Gallery 5", "previous_location_is_public": true}`,
   `{"title": "Jar", "materials": "stoneware", "location": "Gallery 5", "location_is_public": true}`,
   `{"title": "Print", "date": "1831", "previous_location": "Gallery 2", "previous_location_is_public": true}`,
   `{"title": "Screen", "location": "Gallery 5", "location_is_public": true, "previous_location": "東洋館", "previous_location_is_public": true}`,
   `{"title": "Vase", "location": "東洋館", "location_is_public": true, "previous_location": "", "previous_location_is_public": true}`,
-]
-
-fn with_moved_objects(scenario: fn()) {
-  with_catalogue(moved_objects.join("\n"), () => {
-    _ = ask("a", init_request())
-    scenario()
-  })
-}
+].join("\n")
 
 fn titles_found(structure: [u8], name: Str = "default") -> List<Text> {
   records_found(structure, name).map(text => copy text.lines()[0].trim_prefix("Title: "))
 }
 
 test "a record ends with its previous location, if it has one" with scenarios {
-  with_moved_objects(() => {
+  with_session(moved_objects, () => {
     expect records_found(combine(1, term("gallery"), term("vase"))) == [
       "Title: Bowl\nLocation: Gallery 2\nPreviously: Gallery 5\n",
       "Title: Jar\nMaterials: stoneware\nLocation: Gallery 5\n",
@@ -839,7 +805,7 @@ test "a record ends with its previous location, if it has one" with scenarios {
 }
 
 test "a search of any field includes the previous location, and use 5000 doesn't" with scenarios {
-  with_moved_objects(() => {
+  with_session(moved_objects, () => {
     expect titles_found(term("gallery 5", [(1, 5000)])) == ["Jar", "Screen"]
     expect titles_found(term("gallery 5", [(1, 1016)])) == ["Bowl", "Jar", "Screen"]
     expect titles_found(term("gallery 5")) == ["Bowl", "Jar", "Screen"]
@@ -850,8 +816,7 @@ test "a search of any field includes the previous location, and use 5000 doesn't
 test "an object that has gone into storage shows only where it used to be" with scenarios {
   location = each(`"location": "Vault 3", `, "")
   previous = `"previous_location": "Gallery 5", "previous_location_is_public": true}`
-  with_catalogue(`{"title": "Bowl", ` + location + previous, () => {
-    _ = ask("a", init_request())
+  with_session(`{"title": "Bowl", ` + location + previous, () => {
     expect records_found(term("gallery 5")) == ["Title: Bowl\nPreviously: Gallery 5\n"]
     expect records_found(term("vault")) == []
   })
@@ -866,11 +831,7 @@ test "a previous location has to be text, on one line if it's public, and its ma
     (`"Gallery 5", "previous_location_is_public": 1`, "it isn't a JSON object"),
   )
   contents = `{"title": "Cup", "previous_location": ` + value + "}"
-  scenarios.run(main, autostart: false, files: [("bad.jsonl", contents.bytes)], () => {
-    ended = run_command("--listen 127.0.0.1:8090 --catalogue bad.jsonl")
-    expect ended.exit_code == 1
-    expect ended.stderr.contains("line 1 of the catalogue: {reason}")
-  })
+  expect_refused(contents, "line 1 of the catalogue: {reason}")
 }
 
 fn previously(text: Str, attributes: [(Int, Int)] = []) -> List<u8> {
@@ -878,7 +839,7 @@ fn previously(text: Str, attributes: [(Int, Int)] = []) -> List<u8> {
 }
 
 test "use 5001 searches where an object used to be, as any other field is searched" with scenarios {
-  with_moved_objects(() => {
+  with_session(moved_objects, () => {
     expect titles_found(previously("gallery 5")) == ["Bowl"]
     expect titles_found(previously("gall")) == []
     expect titles_found(previously("gall", [(5, 1)])) == ["Bowl", "Print"]
@@ -887,7 +848,7 @@ test "use 5001 searches where an object used to be, as any other field is search
 }
 
 test "a search of previous locations can be saved and combined" with scenarios {
-  with_moved_objects(() => {
+  with_session(moved_objects, () => {
     expect titles_found(previously("gallery"), "a") == ["Bowl", "Print"]
     expect titles_found(combine(2, result_set("a"), term("gallery", [(1, 5000)]))) == ["Print"]
     expect titles_found(combine(0, result_set("a"), period(104, "19th century"))) == ["Print"]
@@ -896,7 +857,7 @@ test "a search of previous locations can be saved and combined" with scenarios {
 
 test "use 5001 has no relation but equal, there's no use 5002, and the session goes on"
     with scenarios {
-  with_moved_objects(() => {
+  with_session(moved_objects, () => {
     for (structure, code) in [
       (previously("gallery", [(2, 4)]), 117),
       (previously("gallery", [(2, 103)]), 117),
@@ -911,8 +872,7 @@ test "use 5001 has no relation but equal, there's no use 5002, and the session g
 test "a previous location that isn't marked public doesn't give away a store" with scenarios {
   previous = each("Vault 3, shelf 11", "Shelf 12, Vault 3")
   ring = `{"title": "Ring", "location": "Vault 3, shelf 12", "previous_location": "`
-  with_catalogue(ring + previous + `"}`, () => {
-    _ = ask("a", init_request())
+  with_session(ring + previous + `"}`, () => {
     expect records_found(term("ring")) == ["Title: Ring\n"]
     expect records_found(combine(1, term("vault"), previously("vault"))) == []
   })
@@ -932,8 +892,7 @@ fn register(bowl_extra: Str = "", vase_mark: Str = "true") -> Text {
 }
 
 test "a register's export loads as it is, and shows only what's marked public" with scenarios {
-  with_catalogue(register(), () => {
-    _ = ask("a", init_request())
+  with_session(register(), () => {
     expect ["bowl", "cup", "jar", "ring", "vase"].flat_map(word => records_found(term(word))) == [
       "Title: Bowl\nLocation: Gallery 2\n",
       "Title: Cup\nPreviously: Gallery 2\n",
@@ -956,24 +915,13 @@ test "that export is refused if a store is marked public, or a mark is mistyped"
     (register(vase_mark: `"yes"`), "line 5 of the catalogue: it isn't a JSON object"),
     (register(vase_mark: "null"), "line 5 of the catalogue: it isn't a JSON object"),
   )
-  scenarios.run(main, autostart: false, files: [("bad.jsonl", contents.bytes)], () => {
-    ended = run_command("--listen 127.0.0.1:8090 --catalogue bad.jsonl")
-    expect ended.exit_code == 1 and ended.stderr.contains(reason)
-    expect not (ended.stdout + ended.stderr).lower_ascii().contains("vault")
-  })
-}
-
-fn with_titles(titles: [Str], scenario: fn()) {
-  with_catalogue(titled(titles), () => {
-    _ = ask("a", init_request())
-    scenario()
-  })
+  expect_refused(contents, reason)
 }
 
 test "a kana is the same at either width, and keeps its mark across a space" with scenarios {
   spaced = "カ \u{3099}ラス"
-  with_titles(
-    ["ガラス", "ｶﾞﾗｽ", spaced, "カラス", "ｶﾗｽ", "がらす", "ハ \u{309a}ン", "ﾋﾞｰｽﾞ"],
+  with_session(
+    titled(["ガラス", "ｶﾞﾗｽ", spaced, "カラス", "ｶﾗｽ", "がらす", "ハ \u{309a}ン", "ﾋﾞｰｽﾞ"]),
     () => {
       for glass in ["ガラス", "ｶﾞﾗｽ", spaced] {
         expect titles_found(term(glass)) == [spaced, "ガラス", "ｶﾞﾗｽ"]
@@ -988,7 +936,7 @@ test "a kana is the same at either width, and keeps its mark across a space" wit
 }
 
 test "the signs for ayn and hamza count as apostrophes" with scenarios {
-  with_titles(["Shah ʿAbbas", "Shah Abbas", "Qurʾān leaf", "Qur'an stand"], () => {
+  with_session(titled(["Shah ʿAbbas", "Shah Abbas", "Qurʾān leaf", "Qur'an stand"]), () => {
     for name in ["abbas", "'Abbas", "ʿAbbas"] {
       expect titles_found(term(name)) == ["Shah Abbas", "Shah ʿAbbas"]
     }
