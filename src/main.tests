@@ -1,6 +1,7 @@
 // These tests run the real main on a simulated network and clock.
 import tasks
 import server/scenarios { checkpoint, run_command, send_sigterm, wait, write_bytes }
+import ./catalogue_file { Line, file_of, file_of_titles }
 import ./client {
   Node, SearchOptions, close_request, combine, element, hex, init_request, numeric_term,
   present_request, result_set, search_request, term,
@@ -187,7 +188,7 @@ test "no other fault in the catalogue puts a location in the log" with scenarios
       "its previous_location",
     ),
   )
-  contents = `{"title":"Coin","location":"Vault 3"}` + "\n{line}"
+  contents = [`{"title":"Coin","location":"Vault 3"}`, line].join("\n")
   expect_refused(contents, "line 2 of the catalogue: {reason}")
 }
 
@@ -196,7 +197,7 @@ test "a line or paragraph separator is refused as a line feed is" with scenarios
     (`{"title": "Ring\u2028Location: Gallery 9"}`, "title"),
     (`{"title": "Ring", "maker": "Ann\u2029Location: Gallery 9"}`, "maker"),
   )
-  contents = `{"title": "Bowl"}` + "\n{line}"
+  contents = [`{"title": "Bowl"}`, line].join("\n")
   expect_refused(
     contents,
     "line 2 of the catalogue: its {field} has a line break or another control character",
@@ -245,10 +246,8 @@ test "each field can be searched, with AND, OR and AND-NOT" with scenarios {
   })
 }
 
-fn titled(titles: [Str]) -> Text { titles.map(title => `{"title":"` + title + `"}`).join("\n") }
-
 test "a fraction or a Roman numeral counts in a search" with scenarios {
-  with_session(titled(["½ crown", "¼ crown", "Crown", "Henry Ⅶ", "Henry Ⅷ"]), () => {
+  with_session(file_of_titles(["½ crown", "¼ crown", "Crown", "Henry Ⅶ", "Henry Ⅷ"]), () => {
     expect hits("a", term("½ crown")) == 1
     expect hits("a", combine(2, term("crown"), term("¼ crown"))) == 2
     expect hits("a", term("Henry Ⅷ")) == 1
@@ -263,71 +262,71 @@ test "a word is found whatever its case and accents, and however it's encoded" w
     ("T\u{fe20}S\u{fe21}arskoe Selo", "tsarskoe"),
     ("ⲀⲠⲀ ⲘⲎⲚⲀ", "ⲁⲡⲁ"),
   )
-  with_session(titled([title]), () => { expect hits("a", term(typed)) == 1 })
+  with_session(file_of_titles([title]), () => { expect hits("a", term(typed)) == 1 })
 }
 
-const unspaced_objects: List<(Text, Text)> = [
-  ("A", `{"title":"神奈川沖浪裏","maker":"葛飾北斎","date":"1831年"}`),
-  ("B", `{"title":"凱風快晴","maker":"葛飾 北斎","date":"1831"}`),
-  ("C", `{"title":"青花瓶","location":"三号库房"}`),
-  (
-    "D",
-    `{"title":"青花碗与花瓶","materials":"瓷、釉","location":"二号展厅","location_is_public":true}`,
-  ),
-  ("E", `{"title":"พระพุทธรูปปางสมาธิ"}`),
-  ("F", `{"title":"고려청자매병"}`),
-  ("G", `{"title":"伊万里bowl第112号"}`),
-]
+const wave = "神奈川沖浪裏"
+const fuji = "凱風快晴"
+const vase = "青花瓶"
+const bowl_and_vase = "青花碗与花瓶"
+const buddha = "พระพุทธรูปปางสมาธิ"
+const celadon = "고려청자매병"
+const imari = "伊万里bowl第112号"
 
-const unspaced_file = unspaced_objects.map(((_, line)) => copy line).join("\n")
-
-// Returns the letters of the objects that a search finds, which it tells by their titles.
-fn found(structure: [u8]) -> Text {
-  reply = ask("a", search_request("s", structure, SearchOptions { bounds: (9, 10, 0) }))
-  expect reply.hits() == reply.records().size
-  titles = reply.records().map(record => copy record.lines()[0].trim_prefix("Title: "))
-  unspaced_objects
-    .filter(((_, line)) => titles.any(title => line.contains(`"title":"` + title + `"`)))
-    .map(((letter, _)) => copy letter)
-    .join("")
-}
+const unspaced_objects = file_of([
+  Line { title: wave, maker: "葛飾北斎", date: "1831年" },
+  Line { title: fuji, maker: "葛飾 北斎", date: "1831" },
+  Line { title: vase, location: "三号库房" },
+  Line {
+    title: bowl_and_vase,
+    materials: "瓷、釉",
+    location: "二号展厅",
+    location_is_public: true,
+  },
+  Line { title: buddha },
+  Line { title: celadon },
+  Line { title: imari },
+])
 
 test "a name is found with or without its space, and a year beside its unit" with scenarios {
-  with_session(unspaced_file, () => {
-    for name in ["北斎", "葛飾北斎", "北斎 葛飾"] { expect found(term(name, [(1, 1003)])) == "AB" }
-    expect found(term("1831", [(1, 30)])) == "AB"
-    expect found(term("斎北")) == ""
-    expect found(term("北斎", [(1, 4)])) == ""
+  with_session(unspaced_objects, () => {
+    for name in ["北斎", "葛飾北斎", "北斎 葛飾"] {
+      expect titles_found(term(name, [(1, 1003)])) == [fuji, wave]
+    }
+
+    expect titles_found(term("1831", [(1, 30)])) == [fuji, wave]
+    expect titles_found(term("斎北")) == []
+    expect titles_found(term("北斎", [(1, 4)])) == []
   })
 }
 
 test "a word's characters have to stand together, in one field" with scenarios {
-  with_session(unspaced_file, () => {
-    expect found(term("青花")) == "CD"
-    expect found(term("碗")) == "D"
-    expect found(combine(2, term("青花"), term("碗"))) == "C"
-    expect found(term("青花瓶")) == "C"
-    expect found(term("青花瓶", [(4, 1)])) == "C"
-    expect found(term("瓷 釉")) == "D"
-    expect found(term("瓷釉")) == ""
-    expect found(term("浪裏葛飾")) == ""
+  with_session(unspaced_objects, () => {
+    expect titles_found(term("青花")) == [vase, bowl_and_vase]
+    expect titles_found(term("碗")) == [bowl_and_vase]
+    expect titles_found(combine(2, term("青花"), term("碗"))) == [vase]
+    expect titles_found(term("青花瓶")) == [vase]
+    expect titles_found(term("青花瓶", [(4, 1)])) == [vase]
+    expect titles_found(term("瓷 釉")) == [bowl_and_vase]
+    expect titles_found(term("瓷釉")) == []
+    expect titles_found(term("浪裏葛飾")) == []
   })
 }
 
 test "only a truncated word may end before a letter's mark, or inside a number" with scenarios {
-  with_session(unspaced_file, () => {
-    for word in ["พระพุทธรูป", "สมาธิ"] { expect found(term(word)) == "E" }
-    expect found(term("สมาธ")) == ""
-    expect found(term("สมาธ", [(5, 1)])) == "E"
-    expect found(term("청자")) == "F"
-    for word in ["bowl", "112", "112号"] { expect found(term(word)) == "G" }
-    for word in ["bow", "12号", "第1"] { expect found(term(word)) == "" }
-    expect found(term("第1", [(5, 1)])) == "G"
+  with_session(unspaced_objects, () => {
+    for word in ["พระพุทธรูป", "สมาธิ"] { expect titles_found(term(word)) == [buddha] }
+    expect titles_found(term("สมาธ")) == []
+    expect titles_found(term("สมาธ", [(5, 1)])) == [buddha]
+    expect titles_found(term("청자")) == [celadon]
+    for word in ["bowl", "112", "112号"] { expect titles_found(term(word)) == [imari] }
+    for word in ["bow", "12号", "第1"] { expect titles_found(term(word)) == [] }
+    expect titles_found(term("第1", [(5, 1)])) == [imari]
   })
 }
 
 test "a space between a letter and its mark doesn't count, and still ends a word" with scenarios {
-  with_session(titled(["สมาธ \u{0e34} ปาง"]), () => {
+  with_session(file_of_titles(["สมาธ \u{0e34} ปาง"]), () => {
     for word in ["สมาธิ", "สมาธิปาง", "สมาธ"] { expect hits("a", term(word)) == 1 }
     expect hits("a", term("สมาธปาง")) == 0
   })
@@ -336,7 +335,7 @@ test "a space between a letter and its mark doesn't count, and still ends a word
 test "Hebrew, Arabic and Hindi are matched by whole words" with scenarios {
   (title, word, inside) =
     each(("קערה גדולה", "קערה", "ערה"), ("وعاء كبير", "كبير", "كب"), ("बुद्ध मूर्ति", "मूर्ति", "मूर्"))
-  with_session(titled([title]), () => {
+  with_session(file_of_titles([title]), () => {
     expect hits("a", term(word)) == 1
     expect hits("a", term(inside)) == 0
     expect hits("a", term(title.replace(" ", ""))) == 0
@@ -344,11 +343,11 @@ test "Hebrew, Arabic and Hindi are matched by whole words" with scenarios {
 }
 
 test "no character of a confidential location is found" with scenarios {
-  with_session(unspaced_file, () => {
-    expect found(term("展厅")) == "D"
-    expect found(term("号")) == "DG"
+  with_session(unspaced_objects, () => {
+    expect titles_found(term("展厅")) == [bowl_and_vase]
+    expect titles_found(term("号")) == [imari, bowl_and_vase]
     for word in ["库房", "三", "库", "房", "三号", "号库", "三号库房"] {
-      expect found(term(word)) == "" and found(term(word, [(5, 1)])) == ""
+      expect titles_found(term(word)) == [] and titles_found(term(word, [(5, 1)])) == []
     }
   })
 }
@@ -363,23 +362,21 @@ test "a confidential location changes no hit count" with scenarios {
 }
 
 test "a confidential location may have a line break, since it's never shown" with scenarios {
-  line_break = each(`\n`, `\u2028`, `\u2029`)
-  with_session(`{"title": "Ring", "location": "Vault` + line_break + `3"}`, () => {
+  line_break = each("\n", "\u{2028}", "\u{2029}")
+  with_session(file_of([Line { title: "Ring", location: "Vault{line_break}3" }]), () => {
     expect hits("a", term("ring")) == 1
     expect ask("a", present_request("default", 1, 1)).records() == ["Title: Ring\n"]
   })
 }
 
 test "two objects that look alike are two hits, wherever the second is kept" with scenarios {
-  second = each(`,"location":"Vault 1"`, `,"location":"Vault 2"`, "")
-  with_session(
-    `{"title":"Coin","location":"Vault 1"}` + "\n" + `{"title":"Coin"` + second + "}",
-    () => {
-      expect hits("a", term("coin")) == 2
-      expect ask("a", present_request("default", 1, 9)).records()
-        == ["Title: Coin\n", "Title: Coin\n"]
-    },
-  )
+  first = Line { title: "Coin", location: "Vault 1" }
+  second = Line { title: "Coin", location: each<Text?>("Vault 1", "Vault 2", none) }
+  with_session(file_of([first, second]), () => {
+    expect hits("a", term("coin")) == 2
+    expect ask("a", present_request("default", 1, 9)).records()
+      == ["Title: Coin\n", "Title: Coin\n"]
+  })
 }
 
 test "a result set can be reused and replaced, but only with leave" with scenarios {
@@ -509,9 +506,7 @@ test "Present sends plain-text records, with no confidential location" with scen
 
 // The titles begin with their positions, and have these sizes.
 fn titles_of_sizes(sizes: [Int]) -> Text {
-  List
-    .filled_by(sizes.size, at => `{"title":"` + "{at + 1} pot ".pad_end(sizes[at], 'x') + `"}`)
-    .join("\n")
+  file_of_titles(List.filled_by(sizes.size, at => "{at + 1} pot ".pad_end(sizes[at], 'x')))
 }
 
 // Gives the start of each record, and then the next position and the present status.
@@ -615,46 +610,48 @@ test "a Search saves its set even if the records can't be sent in the form it as
   })
 }
 
-const coin = `{"title": "Coin", "date": "1900", "earliest_year": -30`
-
 test "a line with a bad latest year stops the server from starting" with scenarios {
-  latest = each("", "-31", "0", "10000", "14.5", `"14"`)
-  contents = coin + if latest.is_empty() { "}" } else { `, "latest_year": ` + latest + "}" }
+  contents = each(
+    `{"title": "Coin", "date": "1900", "earliest_year": -30}`,
+    `{"title": "Coin", "date": "1900", "earliest_year": -30, "latest_year": -31}`,
+    `{"title": "Coin", "date": "1900", "earliest_year": -30, "latest_year": 0}`,
+    `{"title": "Coin", "date": "1900", "earliest_year": -30, "latest_year": 10000}`,
+    `{"title": "Coin", "date": "1900", "earliest_year": -30, "latest_year": 14.5}`,
+    `{"title": "Coin", "date": "1900", "earliest_year": -30, "latest_year": "14"}`,
+  )
   expect_refused(contents, "line 1 of the catalogue: its earliest_year and latest_year must")
 }
 
-// The date of each of the bowls A to M, and its other fields.
-const bowl_fields: List<Text> = [
-  `,"date":"1720"`,
-  `,"date":"c. 1722"`,
-  `,"date":"1715–25"`,
-  `,"date":"1720s"`,
-  `,"date":"Early 18th century"`,
-  `,"date":"late 17th-mid-18th century"`,
-  `,"date":"Edo period","earliest_year":1615,"latest_year":1868,"materials":"lacquer"`,
-  `,"date":"1720, restored 1890"`,
-  `,"location":"Vault 1720"`,
-  `,"date":"480-450 B.C."`,
-  `,"date":"30 BC to AD 14"`,
-  `,"date":"1831年"`,
-  `,"date":"1798-02"`,
-]
+const dated_bowls = file_of([
+  Line { title: "Bowl A", date: "1720" },
+  Line { title: "Bowl B", date: "c. 1722" },
+  Line { title: "Bowl C", date: "1715–25" },
+  Line { title: "Bowl D", date: "1720s" },
+  Line { title: "Bowl E", date: "Early 18th century" },
+  Line { title: "Bowl F", date: "late 17th-mid-18th century" },
+  Line {
+    title: "Bowl G",
+    date: "Edo period",
+    earliest_year: 1615,
+    latest_year: 1868,
+    materials: "lacquer",
+  },
+  Line { title: "Bowl H", date: "1720, restored 1890" },
+  Line { title: "Bowl I", location: "Vault 1720" },
+  Line { title: "Bowl J", date: "480-450 B.C." },
+  Line { title: "Bowl K", date: "30 BC to AD 14" },
+  Line { title: "Bowl L", date: "1831年" },
+  Line { title: "Bowl M", date: "1798-02" },
+])
 
-fn bowl_file() -> Text {
-  var file = ""
-  for at, letter in "ABCDEFGHIJKLM".char_list() {
-    file.add(`{"title":"Bowl ` + "{letter}" + `"` + bowl_fields[at] + "}\n")
-  }
-
-  file
-}
+fn bowl_titles(letters: Str) -> List<Text> { letters.char_list().map(letter => "Bowl {letter}") }
 
 fn logged_about_spans() -> List<Text> {
   scenarios.server_log(0).filter(line => line.contains("span"))
 }
 
 test "start-up says which objects have a date but no span" with scenarios {
-  with_session(bowl_file(), () => {
+  with_session(dated_bowls, () => {
     expect logged_about_spans() == ["2 objects have a date but no span, on lines 8, 13"]
   })
 }
@@ -684,55 +681,50 @@ fn records_found(structure: [u8], name: Str = "default") -> List<Text> {
   reply.records()
 }
 
-// Returns the letters of the bowls that are found.
-fn bowls(structure: [u8], name: Str = "default") -> Text {
-  records_found(structure, name).map(text => text.trim_prefix("Title: Bowl ")[..1]).join("")
-}
-
 test "equal with the structure of a year finds the objects that may date from it" with scenarios {
-  with_session(bowl_file(), () => {
-    expect bowls(equal("1720")) == "ABCDEFG"
-    expect bowls(equal("1728")) == "DEFG"
-    expect bowls(term("1720", [(1, 30), (2, 3)])) == "AH"
+  with_session(dated_bowls, () => {
+    expect titles_found(equal("1720")) == bowl_titles("ABCDEFG")
+    expect titles_found(equal("1728")) == bowl_titles("DEFG")
+    expect titles_found(term("1720", [(1, 30), (2, 3)])) == bowl_titles("AH")
   })
 }
 
 test "a search can ask for what's before or after a period" with scenarios {
-  with_session(bowl_file(), () => {
-    expect bowls(combine(0, period(4, "1730"), period(2, "1750"))) == "EFG"
-    expect bowls(equal("1730 to 1750")) == "EFG"
-    expect bowls(period(1, "1700")) == "FGJK"
-    expect bowls(term("18th century", [(1, 30), (2, 5), (4, 1)])) == "GL"
+  with_session(dated_bowls, () => {
+    expect titles_found(combine(0, period(4, "1730"), period(2, "1750"))) == bowl_titles("EFG")
+    expect titles_found(equal("1730 to 1750")) == bowl_titles("EFG")
+    expect titles_found(period(1, "1700")) == bowl_titles("FGJK")
+    expect titles_found(term("18th century", [(1, 30), (2, 5), (4, 1)])) == bowl_titles("GL")
   })
 }
 
 test "what's within a period can be saved and combined" with scenarios {
-  with_session(bowl_file(), () => {
-    expect bowls(period(104, "18th century"), "a") == "ABCDE"
-    expect bowls(combine(2, result_set("a"), period(104, "1715-1725"))) == "BDE"
+  with_session(dated_bowls, () => {
+    expect titles_found(period(104, "18th century"), "a") == bowl_titles("ABCDE")
+    expect titles_found(combine(2, result_set("a"), period(104, "1715-1725"))) == bowl_titles("BDE")
   })
 }
 
 test "a period may be BC, or circa" with scenarios {
-  with_session(bowl_file(), () => {
-    expect bowls(numeric_term(-475, equal_to_year)) == "J"
-    expect bowls(period(104, "5th century BC")) == "J"
-    expect bowls(equal("late 5th century BC")) == ""
-    expect bowls(equal("c. AD 19")) == "K"
-    expect bowls(equal("c. AD 20")) == ""
+  with_session(dated_bowls, () => {
+    expect titles_found(numeric_term(-475, equal_to_year)) == bowl_titles("J")
+    expect titles_found(period(104, "5th century BC")) == bowl_titles("J")
+    expect titles_found(equal("late 5th century BC")) == []
+    expect titles_found(equal("c. AD 19")) == bowl_titles("K")
+    expect titles_found(equal("c. AD 20")) == []
   })
 }
 
 test "always matches tells the objects that have a span from those that don't" with scenarios {
-  with_session(bowl_file(), () => {
-    expect bowls(period(103, "")) == "ABCDEFGJKL"
-    expect bowls(combine(2, term("bowl", [(1, 4)]), period(103, ""))) == "HIM"
+  with_session(dated_bowls, () => {
+    expect titles_found(period(103, "")) == bowl_titles("ABCDEFGJKL")
+    expect titles_found(combine(2, term("bowl", [(1, 4)]), period(103, ""))) == bowl_titles("HIM")
   })
 }
 
 test "a search by period that can't be served gets a diagnostic, and the session goes on"
     with scenarios {
-  with_session(bowl_file(), () => {
+  with_session(dated_bowls, () => {
     for (structure, code) in [
       (equal("Edo"), 126),
       (period(1, "0"), 126),
@@ -743,22 +735,23 @@ test "a search by period that can't be served gets a diagnostic, and the session
       (period(6, "1720"), 117),
     ] {
       expect ask("a", search_request("s", structure)).refusal() == code
-      expect bowls(equal("1831")) == "GL"
+      expect titles_found(equal("1831")) == bowl_titles("GL")
     }
   })
 }
 
 test "a record shows only the years that the file gives, and they aren't words" with scenarios {
-  with_session(bowl_file(), () => {
+  with_session(dated_bowls, () => {
     expect records_found(term("lacquer"))
       == ["Title: Bowl G\nDate: Edo period\nYears: 1615 to 1868\nMaterials: lacquer\n"]
     expect records_found(term("bowl a")) == ["Title: Bowl A\nDate: 1720\n"]
-    expect bowls(term("1615")) == ""
+    expect titles_found(term("1615")) == []
   })
 }
 
 test "the years that the file gives outrank the date" with scenarios {
-  with_session(coin + `, "latest_year": 14}`, () => {
+  coin = Line { title: "Coin", date: "1900", earliest_year: -30, latest_year: 14 }
+  with_session(file_of([coin]), () => {
     expect records_found(equal("1 BC")) == ["Title: Coin\nDate: 1900\nYears: 30 BC to 14\n"]
     expect records_found(equal("1900")) == []
   })
@@ -766,12 +759,12 @@ test "the years that the file gives outrank the date" with scenarios {
 
 test "short numbers don't put an object in the 1st century" with scenarios {
   lines = [
-    `{"title": "Bowl", "date": "17-18th century"}`,
-    `{"title": "Chair", "date": "C19"}`,
-    `{"title": "Coin", "date": "AD 79"}`,
-    `{"title": "Poster", "date": "12-1985"}`,
+    Line { title: "Bowl", date: "17-18th century" },
+    Line { title: "Chair", date: "C19" },
+    Line { title: "Coin", date: "AD 79" },
+    Line { title: "Poster", date: "12-1985" },
   ]
-  with_session(lines.join("\n"), () => {
+  with_session(file_of(lines), () => {
     expect titles_found(equal("1st century")) == ["Coin"]
     expect logged_about_spans() == ["2 objects have a date but no span, on lines 2, 4"]
     expect ask("a", search_request("s", equal("C19"))).refusal() == 126
@@ -780,13 +773,36 @@ test "short numbers don't put an object in the 1st century" with scenarios {
   })
 }
 
-const moved_objects = [
-  `{"title": "Bowl", "location": "Gallery 2", "location_is_public": true, "previous_location": "Gallery 5", "previous_location_is_public": true}`,
-  `{"title": "Jar", "materials": "stoneware", "location": "Gallery 5", "location_is_public": true}`,
-  `{"title": "Print", "date": "1831", "previous_location": "Gallery 2", "previous_location_is_public": true}`,
-  `{"title": "Screen", "location": "Gallery 5", "location_is_public": true, "previous_location": "東洋館", "previous_location_is_public": true}`,
-  `{"title": "Vase", "location": "東洋館", "location_is_public": true, "previous_location": "", "previous_location_is_public": true}`,
-].join("\n")
+const moved_objects = file_of([
+  Line {
+    title: "Bowl",
+    location: "Gallery 2",
+    location_is_public: true,
+    previous_location: "Gallery 5",
+    previous_location_is_public: true,
+  },
+  Line { title: "Jar", materials: "stoneware", location: "Gallery 5", location_is_public: true },
+  Line {
+    title: "Print",
+    date: "1831",
+    previous_location: "Gallery 2",
+    previous_location_is_public: true,
+  },
+  Line {
+    title: "Screen",
+    location: "Gallery 5",
+    location_is_public: true,
+    previous_location: "東洋館",
+    previous_location_is_public: true,
+  },
+  Line {
+    title: "Vase",
+    location: "東洋館",
+    location_is_public: true,
+    previous_location: "",
+    previous_location_is_public: true,
+  },
+])
 
 fn titles_found(structure: [u8], name: Str = "default") -> List<Text> {
   records_found(structure, name).map(text => copy text.lines()[0].trim_prefix("Title: "))
@@ -814,9 +830,14 @@ test "a search of any field includes the previous location, and use 5000 doesn't
 }
 
 test "an object that has gone into storage shows only where it used to be" with scenarios {
-  location = each(`"location": "Vault 3", `, "")
-  previous = `"previous_location": "Gallery 5", "previous_location_is_public": true}`
-  with_session(`{"title": "Bowl", ` + location + previous, () => {
+  bowl = Line {
+    title: "Bowl",
+    location: each<Text?>("Vault 3", none),
+    previous_location: "Gallery 5",
+    previous_location_is_public: true,
+  }
+
+  with_session(file_of([bowl]), () => {
     expect records_found(term("gallery 5")) == ["Title: Bowl\nPreviously: Gallery 5\n"]
     expect records_found(term("vault")) == []
   })
@@ -824,13 +845,18 @@ test "an object that has gone into storage shows only where it used to be" with 
 
 test "a previous location has to be text, on one line if it's public, and its mark true or false"
     with scenarios {
-  (value, reason) = each(
-    (`"Gallery\n5", "previous_location_is_public": true`, "its previous_location has a line break"),
-    ("5", "it isn't a JSON object"),
-    ("null", "it isn't a JSON object"),
-    (`"Gallery 5", "previous_location_is_public": 1`, "it isn't a JSON object"),
+  (contents, reason) = each(
+    (
+      `{"title": "Cup", "previous_location": "Gallery\n5", "previous_location_is_public": true}`,
+      "its previous_location has a line break",
+    ),
+    (`{"title": "Cup", "previous_location": 5}`, "it isn't a JSON object"),
+    (`{"title": "Cup", "previous_location": null}`, "it isn't a JSON object"),
+    (
+      `{"title": "Cup", "previous_location": "Gallery 5", "previous_location_is_public": 1}`,
+      "it isn't a JSON object",
+    ),
   )
-  contents = `{"title": "Cup", "previous_location": ` + value + "}"
   expect_refused(contents, "line 1 of the catalogue: {reason}")
 }
 
@@ -871,28 +897,33 @@ test "use 5001 has no relation but equal, there's no use 5002, and the session g
 
 test "a previous location that isn't marked public doesn't give away a store" with scenarios {
   previous = each("Vault 3, shelf 11", "Shelf 12, Vault 3")
-  ring = `{"title": "Ring", "location": "Vault 3, shelf 12", "previous_location": "`
-  with_session(ring + previous + `"}`, () => {
+  ring = Line { title: "Ring", location: "Vault 3, shelf 12", previous_location: previous }
+  with_session(file_of([ring]), () => {
     expect records_found(term("ring")) == ["Title: Ring\n"]
     expect records_found(combine(1, term("vault"), previously("vault"))) == []
   })
 }
 
-fn register(bowl_extra: Str = "", vase_mark: Str = "true") -> Text {
-  lines: List<Text> = [
-    `{"title": "Bowl", "location": "Gallery 2", "location_is_public": true, `
-      + bowl_extra
-      + `"previous_location": "Vault 3, shelf 12"}`,
-    `{"title": "Cup", "location": "Vault 4", "previous_location": "Gallery 2", "previous_location_is_public": true}`,
-    `{"title": "Jar", "previous_location": "Gallery 2", "previous_location_is_public": false}`,
-    `{"title": "Ring", "location": "Vault 3, shelf 12", "previous_location": "Vault 3, shelf 11"}`,
-    `{"title": "Vase", "previous_location_is_public": ` + vase_mark + "}",
-  ]
-  lines.join("\n")
-}
+const register: List<Line> = [
+  Line {
+    title: "Bowl",
+    location: "Gallery 2",
+    location_is_public: true,
+    previous_location: "Vault 3, shelf 12",
+  },
+  Line {
+    title: "Cup",
+    location: "Vault 4",
+    previous_location: "Gallery 2",
+    previous_location_is_public: true,
+  },
+  Line { title: "Jar", previous_location: "Gallery 2", previous_location_is_public: false },
+  Line { title: "Ring", location: "Vault 3, shelf 12", previous_location: "Vault 3, shelf 11" },
+  Line { title: "Vase", previous_location_is_public: true },
+]
 
 test "a register's export loads as it is, and shows only what's marked public" with scenarios {
-  with_session(register(), () => {
+  with_session(file_of(register), () => {
     expect ["bowl", "cup", "jar", "ring", "vase"].flat_map(word => records_found(term(word))) == [
       "Title: Bowl\nLocation: Gallery 2\n",
       "Title: Cup\nPreviously: Gallery 2\n",
@@ -906,37 +937,51 @@ test "a register's export loads as it is, and shows only what's marked public" w
   })
 }
 
-test "that export is refused if a store is marked public, or a mark is mistyped" with scenarios {
-  (contents, reason) = each(
-    (
-      register(`"previous_location_is_public": true, `),
-      "line 1 of the catalogue: its previous_location is public, but confidential on line 4",
-    ),
-    (register(vase_mark: `"yes"`), "line 5 of the catalogue: it isn't a JSON object"),
-    (register(vase_mark: "null"), "line 5 of the catalogue: it isn't a JSON object"),
+test "that export is refused if a store is marked public" with scenarios {
+  bowl = Line { ..register[0], previous_location_is_public: true }
+  expect_refused(
+    file_of([bowl] + register[1..]),
+    "line 1 of the catalogue: its previous_location is public, but confidential on line 4",
   )
-  expect_refused(contents, reason)
+}
+
+test "that export is refused if a mark is mistyped" with scenarios {
+  mistyped = each(
+    `{"title": "Vase", "previous_location_is_public": "yes"}`,
+    `{"title": "Vase", "previous_location_is_public": null}`,
+  )
+  expect_refused(
+    "{file_of(register[..4])}\n{mistyped}",
+    "line 5 of the catalogue: it isn't a JSON object",
+  )
 }
 
 test "a kana is the same at either width, and keeps its mark across a space" with scenarios {
   spaced = "カ \u{3099}ラス"
-  with_session(
-    titled(["ガラス", "ｶﾞﾗｽ", spaced, "カラス", "ｶﾗｽ", "がらす", "ハ \u{309a}ン", "ﾋﾞｰｽﾞ"]),
-    () => {
-      for glass in ["ガラス", "ｶﾞﾗｽ", spaced] {
-        expect titles_found(term(glass)) == [spaced, "ガラス", "ｶﾞﾗｽ"]
-      }
+  titles: List<Text> = [
+    "ガラス",
+    "ｶﾞﾗｽ",
+    spaced,
+    "カラス",
+    "ｶﾗｽ",
+    "がらす",
+    "ハ \u{309a}ン",
+    "ﾋﾞｰｽﾞ",
+  ]
+  with_session(file_of_titles(titles), () => {
+    for glass in ["ガラス", "ｶﾞﾗｽ", spaced] {
+      expect titles_found(term(glass)) == [spaced, "ガラス", "ｶﾞﾗｽ"]
+    }
 
-      for crow in ["カラス", "ｶﾗｽ"] { expect titles_found(term(crow)) == ["カラス", "ｶﾗｽ"] }
-      expect titles_found(term("パン")) == ["ハ \u{309a}ン"]
-      expect titles_found(term("ハン")) == []
-      expect records_found(term("ビーズ")) == ["Title: ﾋﾞｰｽﾞ\n"]
-    },
-  )
+    for crow in ["カラス", "ｶﾗｽ"] { expect titles_found(term(crow)) == ["カラス", "ｶﾗｽ"] }
+    expect titles_found(term("パン")) == ["ハ \u{309a}ン"]
+    expect titles_found(term("ハン")) == []
+    expect records_found(term("ビーズ")) == ["Title: ﾋﾞｰｽﾞ\n"]
+  })
 }
 
 test "the signs for ayn and hamza count as apostrophes" with scenarios {
-  with_session(titled(["Shah ʿAbbas", "Shah Abbas", "Qurʾān leaf", "Qur'an stand"]), () => {
+  with_session(file_of_titles(["Shah ʿAbbas", "Shah Abbas", "Qurʾān leaf", "Qur'an stand"]), () => {
     for name in ["abbas", "'Abbas", "ʿAbbas"] {
       expect titles_found(term(name)) == ["Shah Abbas", "Shah ʿAbbas"]
     }
