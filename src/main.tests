@@ -1,4 +1,5 @@
-// These tests run the real main on a simulated network and clock.
+// Runs the real main on a simulated network and clock. The tests that share these helpers are in
+// scenarios/, by subject.
 import tasks
 import server/scenarios { checkpoint, run_command, send_sigterm, wait, write_bytes }
 import ./catalogue_file { Line, file_of, file_of_titles }
@@ -7,15 +8,20 @@ import ./client {
   present_request, result_set, search_request, term,
 }
 
-const sample: [u8] = embed "../examples/objects.jsonl"
+pub const sample: [u8] = embed "../examples/objects.jsonl"
 
-fn with_server(catalogue: [u8], scenario: fn()) {
+// The titles begin with their positions, and have these sizes.
+pub fn titles_of_sizes(sizes: [Int]) -> Text {
+  file_of_titles(List.filled_by(sizes.size, at => "{at + 1} pot ".pad_end(sizes[at], 'x')))
+}
+
+pub fn with_server(catalogue: [u8], scenario: fn()) {
   settings = ["--listen", "127.0.0.1:8090", "--catalogue", "objects.jsonl"]
   scenarios.run(main, settings: settings, files: [("objects.jsonl", catalogue)], scenario)
 }
 
 // Runs the scenario once the connection "a" has opened a session.
-fn with_session(catalogue: [u8], scenario: fn()) {
+pub fn with_session(catalogue: [u8], scenario: fn()) {
   with_server(catalogue, () => {
     _ = ask("a", init_request())
     scenario()
@@ -24,7 +30,7 @@ fn with_session(catalogue: [u8], scenario: fn()) {
 
 // Expects the server not to start, and to say why. These tests keep their confidential objects in
 // vaults, so it mustn't print that word.
-fn expect_refused(catalogue: [u8], reason: Str) {
+pub fn expect_refused(catalogue: [u8], reason: Str) {
   scenarios.run(main, autostart: false, files: [("bad.jsonl", catalogue)], () => {
     ended = run_command("--listen 127.0.0.1:8090 --catalogue bad.jsonl")
     expect ended.exit_code == 1
@@ -34,16 +40,42 @@ fn expect_refused(catalogue: [u8], reason: Str) {
 }
 
 // Sends bytes on the named connection, and returns the one message that comes back.
-fn ask(connection: Str, bytes: [u8]) -> Node {
+pub fn ask(connection: Str, bytes: [u8]) -> Node {
   [reply] = client.parse(write_bytes(connection, bytes, 1s).bytes()) else panic("not one message")
   reply
 }
 
 // Sends bytes that should end the session, and returns the reason that the server gives.
-fn close_reason(connection: Str, bytes: [u8]) -> Int? {
+pub fn close_reason(connection: Str, bytes: [u8]) -> Int? {
   reply = write_bytes(connection, bytes, 1s)
   expect reply.is_closed()
   client.parse(reply.bytes()).last()?.close_reason()
+}
+
+pub fn hits(connection: Str, structure: [u8], name: Str = "default") -> Int? {
+  ask(connection, search_request(name, structure)).hits()
+}
+
+pub fn records_found(structure: [u8], name: Str = "default") -> List<Text> {
+  reply = ask("a", search_request(name, structure, SearchOptions { bounds: (99, 99, 0) }))
+  expect reply.hits() == reply.records().size
+  reply.records()
+}
+
+pub fn titles_found(structure: [u8], name: Str = "default") -> List<Text> {
+  records_found(structure, name).map(text => copy text.lines()[0].trim_prefix("Title: "))
+}
+
+// Gives the start of each record, and then the next position and the present status.
+pub fn summary(reply: Node) -> Text {
+  records = reply.records().map(text => text.trim_prefix("Title: ").cut_text(" pot").0)
+  "{records.join(", ")}; next {reply.int(0x99)}; status {reply.int(0x9b)}"
+}
+
+test "a missing catalogue stops the server from starting" with scenarios {
+  scenarios.run(main, autostart: false, () => {
+    expect run_command("--listen 127.0.0.1:8090 --catalogue missing.jsonl").exit_code == 1
+  })
 }
 
 test "a Close is answered with a Close that has its reference id" with scenarios {
@@ -160,54 +192,6 @@ test "a shutdown tells an idle client, and doesn't wait for it" with scenarios {
   })
 }
 
-test "a bad catalogue stops the server from starting, and the log shows no location"
-    with scenarios {
-  contents = `{"title":"Ring from Vault 3","location":"Vault 3"}`
-  expect_refused(contents, "line 1 of the catalogue: its title gives away")
-}
-
-test "a missing catalogue stops the server from starting" with scenarios {
-  scenarios.run(main, autostart: false, () => {
-    expect run_command("--listen 127.0.0.1:8090 --catalogue missing.jsonl").exit_code == 1
-  })
-}
-
-test "no other fault in the catalogue puts a location in the log" with scenarios {
-  (line, reason) = each(
-    (`{"title":"Ring","location":"Vault 3"`, "it isn't a JSON object"),
-    (`{"title":"Ring","Vault 3":"location"}`, "it isn't a JSON object"),
-    (`{"title":" ","location":"Vault 3"}`, "its title is blank"),
-    (`{"title":"Vault 3\n","location":"Vault 3"}`, "its title has a line break"),
-    (`{"title":"Jug","location":"Vault 3","location_is_public":true}`, "its location is public"),
-    (
-      `{"title":"Jug","previous_location":"Vault 3","previous_location_is_public":true}`,
-      "its previous_location is public, but",
-    ),
-    (
-      `{"title":"Jug","location":"Vault 4","previous_location":"Vault 4","previous_location_is_public":true}`,
-      "its previous_location",
-    ),
-  )
-  contents = [`{"title":"Coin","location":"Vault 3"}`, line].join("\n")
-  expect_refused(contents, "line 2 of the catalogue: {reason}")
-}
-
-test "a line or paragraph separator is refused as a line feed is" with scenarios {
-  (line, field) = each(
-    (`{"title": "Ring\u2028Location: Gallery 9"}`, "title"),
-    (`{"title": "Ring", "maker": "Ann\u2029Location: Gallery 9"}`, "maker"),
-  )
-  contents = [`{"title": "Bowl"}`, line].join("\n")
-  expect_refused(
-    contents,
-    "line 2 of the catalogue: its {field} has a line break or another control character",
-  )
-}
-
-fn hits(connection: Str, structure: [u8], name: Str = "default") -> Int? {
-  ask(connection, search_request(name, structure)).hits()
-}
-
 test "a search and its response have the standard's bytes" with scenarios {
   with_session(sample, () => {
     bounds = "8d0100 8e0101 8f0100 900101 910131 b20a 9f6907 44656661756c74"
@@ -243,112 +227,6 @@ test "each field can be searched, with AND, OR and AND-NOT" with scenarios {
     expect hits("a", combine(1, bowl, silver)) == 4
     expect hits("a", combine(2, bowl, silver)) == 2
     expect hits("a", combine(2, silver, bowl)) == 1
-  })
-}
-
-test "a fraction or a Roman numeral counts in a search" with scenarios {
-  with_session(file_of_titles(["½ crown", "¼ crown", "Crown", "Henry Ⅶ", "Henry Ⅷ"]), () => {
-    expect hits("a", term("½ crown")) == 1
-    expect hits("a", combine(2, term("crown"), term("¼ crown"))) == 2
-    expect hits("a", term("Henry Ⅷ")) == 1
-  })
-}
-
-test "a word is found whatever its case and accents, and however it's encoded" with scenarios {
-  (title, typed) = each(
-    ("カ\u{3099}ラス", "ガラス"),
-    ("청자", "\u{110e}\u{1165}\u{11bc}\u{110c}\u{1161}"),
-    ("葛\u{e0100}飾", "葛飾"),
-    ("T\u{fe20}S\u{fe21}arskoe Selo", "tsarskoe"),
-    ("ⲀⲠⲀ ⲘⲎⲚⲀ", "ⲁⲡⲁ"),
-  )
-  with_session(file_of_titles([title]), () => { expect hits("a", term(typed)) == 1 })
-}
-
-const wave = "神奈川沖浪裏"
-const fuji = "凱風快晴"
-const vase = "青花瓶"
-const bowl_and_vase = "青花碗与花瓶"
-const buddha = "พระพุทธรูปปางสมาธิ"
-const celadon = "고려청자매병"
-const imari = "伊万里bowl第112号"
-
-const unspaced_objects = file_of([
-  Line { title: wave, maker: "葛飾北斎", date: "1831年" },
-  Line { title: fuji, maker: "葛飾 北斎", date: "1831" },
-  Line { title: vase, location: "三号库房" },
-  Line {
-    title: bowl_and_vase,
-    materials: "瓷、釉",
-    location: "二号展厅",
-    location_is_public: true,
-  },
-  Line { title: buddha },
-  Line { title: celadon },
-  Line { title: imari },
-])
-
-test "a name is found with or without its space, and a year beside its unit" with scenarios {
-  with_session(unspaced_objects, () => {
-    for name in ["北斎", "葛飾北斎", "北斎 葛飾"] {
-      expect titles_found(term(name, [(1, 1003)])) == [fuji, wave]
-    }
-
-    expect titles_found(term("1831", [(1, 30)])) == [fuji, wave]
-    expect titles_found(term("斎北")) == []
-    expect titles_found(term("北斎", [(1, 4)])) == []
-  })
-}
-
-test "a word's characters have to stand together, in one field" with scenarios {
-  with_session(unspaced_objects, () => {
-    expect titles_found(term("青花")) == [vase, bowl_and_vase]
-    expect titles_found(term("碗")) == [bowl_and_vase]
-    expect titles_found(combine(2, term("青花"), term("碗"))) == [vase]
-    expect titles_found(term("青花瓶")) == [vase]
-    expect titles_found(term("青花瓶", [(4, 1)])) == [vase]
-    expect titles_found(term("瓷 釉")) == [bowl_and_vase]
-    expect titles_found(term("瓷釉")) == []
-    expect titles_found(term("浪裏葛飾")) == []
-  })
-}
-
-test "only a truncated word may end before a letter's mark, or inside a number" with scenarios {
-  with_session(unspaced_objects, () => {
-    for word in ["พระพุทธรูป", "สมาธิ"] { expect titles_found(term(word)) == [buddha] }
-    expect titles_found(term("สมาธ")) == []
-    expect titles_found(term("สมาธ", [(5, 1)])) == [buddha]
-    expect titles_found(term("청자")) == [celadon]
-    for word in ["bowl", "112", "112号"] { expect titles_found(term(word)) == [imari] }
-    for word in ["bow", "12号", "第1"] { expect titles_found(term(word)) == [] }
-    expect titles_found(term("第1", [(5, 1)])) == [imari]
-  })
-}
-
-test "a space between a letter and its mark doesn't count, and still ends a word" with scenarios {
-  with_session(file_of_titles(["สมาธ \u{0e34} ปาง"]), () => {
-    for word in ["สมาธิ", "สมาธิปาง", "สมาธ"] { expect hits("a", term(word)) == 1 }
-    expect hits("a", term("สมาธปาง")) == 0
-  })
-}
-
-test "Hebrew, Arabic and Hindi are matched by whole words" with scenarios {
-  (title, word, inside) =
-    each(("קערה גדולה", "קערה", "ערה"), ("وعاء كبير", "كبير", "كب"), ("बुद्ध मूर्ति", "मूर्ति", "मूर्"))
-  with_session(file_of_titles([title]), () => {
-    expect hits("a", term(word)) == 1
-    expect hits("a", term(inside)) == 0
-    expect hits("a", term(title.replace(" ", ""))) == 0
-  })
-}
-
-test "no character of a confidential location is found" with scenarios {
-  with_session(unspaced_objects, () => {
-    expect titles_found(term("展厅")) == [bowl_and_vase]
-    expect titles_found(term("号")) == [imari, bowl_and_vase]
-    for word in ["库房", "三", "库", "房", "三号", "号库", "三号库房"] {
-      expect titles_found(term(word)) == [] and titles_found(term(word, [(5, 1)])) == []
-    }
   })
 }
 
@@ -504,17 +382,6 @@ test "Present sends plain-text records, with no confidential location" with scen
   })
 }
 
-// The titles begin with their positions, and have these sizes.
-fn titles_of_sizes(sizes: [Int]) -> Text {
-  file_of_titles(List.filled_by(sizes.size, at => "{at + 1} pot ".pad_end(sizes[at], 'x')))
-}
-
-// Gives the start of each record, and then the next position and the present status.
-fn summary(reply: Node) -> Text {
-  records = reply.records().map(text => text.trim_prefix("Title: ").cut_text(" pot").0)
-  "{records.join(", ")}; next {reply.int(0x99)}; status {reply.int(0x9b)}"
-}
-
 test "Present stops at the preferred size, and a large record has to be asked for alone"
     with scenarios {
   with_server(titles_of_sizes([150, 150, 150, 600, 2000, 10]), () => {
@@ -610,18 +477,6 @@ test "a Search saves its set even if the records can't be sent in the form it as
   })
 }
 
-test "a line with a bad latest year stops the server from starting" with scenarios {
-  contents = each(
-    `{"title": "Coin", "date": "1900", "earliest_year": -30}`,
-    `{"title": "Coin", "date": "1900", "earliest_year": -30, "latest_year": -31}`,
-    `{"title": "Coin", "date": "1900", "earliest_year": -30, "latest_year": 0}`,
-    `{"title": "Coin", "date": "1900", "earliest_year": -30, "latest_year": 10000}`,
-    `{"title": "Coin", "date": "1900", "earliest_year": -30, "latest_year": 14.5}`,
-    `{"title": "Coin", "date": "1900", "earliest_year": -30, "latest_year": "14"}`,
-  )
-  expect_refused(contents, "line 1 of the catalogue: its earliest_year and latest_year must")
-}
-
 const dated_bowls = file_of([
   Line { title: "Bowl A", date: "1720" },
   Line { title: "Bowl B", date: "c. 1722" },
@@ -674,12 +529,6 @@ fn period(relation: Int, text: Str) -> List<u8> { term(text, [(1, 30), (2, relat
 const equal_to_year: List<(Int, Int)> = [(1, 30), (2, 3), (4, 4)]
 
 fn equal(text: Str) -> List<u8> { term(text, equal_to_year) }
-
-fn records_found(structure: [u8], name: Str = "default") -> List<Text> {
-  reply = ask("a", search_request(name, structure, SearchOptions { bounds: (99, 99, 0) }))
-  expect reply.hits() == reply.records().size
-  reply.records()
-}
 
 test "equal with the structure of a year finds the objects that may date from it" with scenarios {
   with_session(dated_bowls, () => {
@@ -804,10 +653,6 @@ const moved_objects = file_of([
   },
 ])
 
-fn titles_found(structure: [u8], name: Str = "default") -> List<Text> {
-  records_found(structure, name).map(text => copy text.lines()[0].trim_prefix("Title: "))
-}
-
 test "a record ends with its previous location, if it has one" with scenarios {
   with_session(moved_objects, () => {
     expect records_found(combine(1, term("gallery"), term("vase"))) == [
@@ -843,23 +688,6 @@ test "an object that has gone into storage shows only where it used to be" with 
   })
 }
 
-test "a previous location has to be text, on one line if it's public, and its mark true or false"
-    with scenarios {
-  (contents, reason) = each(
-    (
-      `{"title": "Cup", "previous_location": "Gallery\n5", "previous_location_is_public": true}`,
-      "its previous_location has a line break",
-    ),
-    (`{"title": "Cup", "previous_location": 5}`, "it isn't a JSON object"),
-    (`{"title": "Cup", "previous_location": null}`, "it isn't a JSON object"),
-    (
-      `{"title": "Cup", "previous_location": "Gallery 5", "previous_location_is_public": 1}`,
-      "it isn't a JSON object",
-    ),
-  )
-  expect_refused(contents, "line 1 of the catalogue: {reason}")
-}
-
 fn previously(text: Str, attributes: [(Int, Int)] = []) -> List<u8> {
   term(text, [(1, 5001)] + attributes)
 }
@@ -877,7 +705,8 @@ test "a search of previous locations can be saved and combined" with scenarios {
   with_session(moved_objects, () => {
     expect titles_found(previously("gallery"), "a") == ["Bowl", "Print"]
     expect titles_found(combine(2, result_set("a"), term("gallery", [(1, 5000)]))) == ["Print"]
-    expect titles_found(combine(0, result_set("a"), period(104, "19th century"))) == ["Print"]
+    within_1800s = term("19th century", [(1, 30), (2, 104)])
+    expect titles_found(combine(0, result_set("a"), within_1800s)) == ["Print"]
   })
 }
 
@@ -954,43 +783,4 @@ test "that export is refused if a mark is mistyped" with scenarios {
     "{file_of(register[..4])}\n{mistyped}",
     "line 5 of the catalogue: it isn't a JSON object",
   )
-}
-
-test "a kana is the same at either width, and keeps its mark across a space" with scenarios {
-  spaced = "カ \u{3099}ラス"
-  titles: List<Text> = [
-    "ガラス",
-    "ｶﾞﾗｽ",
-    spaced,
-    "カラス",
-    "ｶﾗｽ",
-    "がらす",
-    "ハ \u{309a}ン",
-    "ﾋﾞｰｽﾞ",
-  ]
-  with_session(file_of_titles(titles), () => {
-    for glass in ["ガラス", "ｶﾞﾗｽ", spaced] {
-      expect titles_found(term(glass)) == [spaced, "ガラス", "ｶﾞﾗｽ"]
-    }
-
-    for crow in ["カラス", "ｶﾗｽ"] { expect titles_found(term(crow)) == ["カラス", "ｶﾗｽ"] }
-    expect titles_found(term("パン")) == ["ハ \u{309a}ン"]
-    expect titles_found(term("ハン")) == []
-    expect records_found(term("ビーズ")) == ["Title: ﾋﾞｰｽﾞ\n"]
-  })
-}
-
-test "the signs for ayn and hamza count as apostrophes" with scenarios {
-  with_session(file_of_titles(["Shah ʿAbbas", "Shah Abbas", "Qurʾān leaf", "Qur'an stand"]), () => {
-    for name in ["abbas", "'Abbas", "ʿAbbas"] {
-      expect titles_found(term(name)) == ["Shah Abbas", "Shah ʿAbbas"]
-    }
-
-    for name in ["Qur'an", "Qurʾan"] {
-      expect titles_found(term(name)) == ["Qur'an stand", "Qurʾān leaf"]
-    }
-
-    expect titles_found(term("quran")) == []
-    expect ask("a", search_request("s", term("ʿ"))).refusal() == 125
-  })
 }
