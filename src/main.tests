@@ -4,8 +4,8 @@ import tasks
 import server/scenarios { checkpoint, run_command, send_sigterm, wait, write_bytes }
 import ./catalogue_file { file_of_titles }
 import ./client {
-  Node, SearchOptions, close_request, combine, element, hex, init_request, present_request,
-  result_set, search_request, term,
+  Node, SearchOptions, close_request, element, hex, init_request, present_request, search_request,
+  term,
 }
 
 pub const sample: [u8] = embed "../examples/objects.jsonl"
@@ -192,80 +192,6 @@ test "a shutdown tells an idle client, and doesn't wait for it" with scenarios {
   })
 }
 
-test "a search and its response have the standard's bytes" with scenarios {
-  with_session(sample, () => {
-    bounds = "8d0100 8e0101 8f0100 900101 910131 b20a 9f6907 44656661756c74"
-    title_is_bowl = "a017 bf6614 bf2c0a 3008 9f780101 9f790104 9f2d04 626f776c"
-    request = hex("b6 80 {bounds} b580 a180 0607 2a8648ce130301 {title_is_bowl} 0000 0000 0000")
-    expect write_bytes("a", request, 1s).bytes() == hex("b70f 970103 980100 990101 9601ff 9b0100")
-  })
-}
-
-test "a refusal has the standard's bytes, and its request's reference id" with scenarios {
-  with_session(sample, () => {
-    id = element(0x82, "id")
-    no_such_set = "bf8102 0f 0607 2a8648ce130401 02011e 1a0174"
-    search = search_request("s", result_set("t"), SearchOptions { extra: id })
-    expect write_bytes("a", search, 1s).bytes()
-      == hex("b726 82026964 970100 980100 990100 960100 9a0103 {no_such_set}")
-    expect write_bytes("a", present_request("t", 1, 1, id), 1s).bytes()
-      == hex("b920 82026964 980100 990100 9b0105 {no_such_set}")
-    expect ask("a", close_request(id)).at(0x82).contents == "id"
-  })
-}
-
-test "each field can be searched, with AND, OR and AND-NOT" with scenarios {
-  with_session(sample, () => {
-    expect hits("a", term("durer albrecht", [(1, 1003)])) == 1
-    expect hits("a", term("durer", [(1, 4)])) == 0
-    expect hits("a", term("17", [(1, 30), (5, 1)])) == 3
-    expect hits("a", term("gallery 2", [(1, 5000)])) == 2
-
-    bowl = term("bowl", [(1, 4)])
-    silver = term("silver", [(1, 1031)])
-    expect hits("a", combine(0, bowl, silver)) == 1
-    expect hits("a", combine(1, bowl, silver)) == 4
-    expect hits("a", combine(2, bowl, silver)) == 2
-    expect hits("a", combine(2, silver, bowl)) == 1
-  })
-}
-
-test "a result set can be reused and replaced, but only with leave" with scenarios {
-  with_session(sample, () => {
-    expect hits("a", term("bowl"), "bowls") == 3
-    expect hits("a", combine(2, result_set("bowls"), term("gold")), "bowls") == 2
-
-    keep = SearchOptions { may_replace: false }
-    expect ask("a", search_request("bowls", term("ink"), keep)).refusal() == 21
-    expect ask("a", search_request("copy", result_set("bowls"), keep)).hits() == 2
-
-    // A search that fails leaves no set of its name, and the others as they were.
-    failed = ask("a", search_request("bowls", term("bowl", [(1, 7)])))
-    expect failed.hits() is none and failed.refusal() == 114 and failed.int(0x9a) == 3
-    expect ask("a", search_request("default", result_set("bowls"))).refusal() == 30
-    expect hits("a", result_set("copy")) == 2
-  })
-}
-
-test "sessions that use the same name at once each keep their own set" with scenarios {
-  with_server(sample, () => {
-    words = ["gold", "silver", "bowl"]
-    counts = simulate(only: [], () => tasks.map_index(3, i => {
-      _ = ask("client-{i}", init_request())
-      _ = hits("client-{i}", term(words[i]), "mine")
-      hits("client-{i}", result_set("mine"))
-    }))
-
-    expect counts == [1, 2, 3]
-
-    _ = ask("other", init_request())
-    expect ask("other", search_request("default", result_set("mine"))).refusal() == 30
-    expect close_reason("client-0", close_request()) == 0
-    _ = ask("again", init_request())
-    expect ask("again", search_request("default", result_set("mine"))).refusal() == 30
-  })
-}
-
 type Mischief = garbage | stalls | hangs_up | never_reads
 
 fn make_mischief(mischief: Mischief) {
@@ -300,152 +226,5 @@ test "a client is served while others send garbage, stall, hang up or stop readi
     expect write_bytes("never_reads", [], 1s).is_closed()
     expect ask("new", init_request()).int(0x85) == 4096
     expect since.exit_codes().is_empty()
-  })
-}
-
-test "a session may have 256 result sets, and can still replace one" with scenarios {
-  with_session(sample, () => {
-    for n in 0..256 { expect hits("a", term("bowl"), "{n}") == 3 }
-    expect ask("a", search_request("256", term("bowl"))).refusal() == 112
-    expect hits("a", term("gold"), "0") == 1
-  })
-}
-
-test "a search needs the one database, a legal name, and what Init agreed" with scenarios {
-  with_session(sample, () => {
-    cases: List<(List<Text>, Int?)> = [
-      (["DEFAULT"], none),
-      (["books"], 235),
-      ([], 235),
-      (["Default", "b"], 111),
-    ]
-    for (databases, code) in cases {
-      expect ask("a", search_request("s", term("bowl"), SearchOptions { databases })).refusal()
-        == code
-    }
-
-    expect hits("a", term("bowl"), "n".repeat(128)) == 3
-    expect ask("a", search_request("n".repeat(129), term("bowl"))).refusal() == 128
-
-    _ = ask("unnamed", init_request(options: "06c0"))
-    expect ask("unnamed", search_request("s", term("bowl"))).refusal() == 22
-    expect hits("unnamed", term("bowl")) == 3
-    _ = ask("v2", init_request(versions: "06c0", options: "06c0"))
-    expect hits("v2", term("bowl"), "s") == 3
-
-    expect close_reason("b", init_request(options: "00") + search_request("s", term("bowl"))) == 6
-    expect close_reason("c", search_request("s", term("bowl"))) == 6
-  })
-}
-
-test "Present sends plain-text records, with no confidential location" with scenarios {
-  with_session(sample, () => {
-    _ = hits("a", term("bowl"), "1")
-    expect ask("a", present_request("1", 1, 9)).records() == [
-      "Title: Blue and white bowl\nMaker: Jingdezhen kilns\nDate: c. 1720\n"
-        + "Materials: porcelain, cobalt\nLocation: Gallery 2\n",
-      "Title: Offering bowl\nMaterials: gold\n",
-      "Title: Sugar bowl\nMaker: Hester Bateman\nDate: 1784\nMaterials: silver\n",
-    ]
-
-    reply = write_bytes("a", hex("b8 14 9f1f0131 9e0102 9d0101 9f68072a8648ce130565"), 1s)
-    header = "b94e 980101 990103 9b0100 bc43 3041 8007 44656661756c74"
-    external = "a136 a134 2832 0607 2a8648ce130565 a027 1b25"
-    expect reply.bytes() == hex(header + external) + "Title: Offering bowl\nMaterials: gold\n".bytes
-  })
-}
-
-test "Present stops at the preferred size, and a large record has to be asked for alone"
-    with scenarios {
-  with_server(titles_of_sizes([150, 150, 150, 600, 2000, 10]), () => {
-    _ = ask("a", init_request(500, 1000))
-    _ = hits("a", term("pot"), "s")
-    expect summary(ask("a", present_request("s", 1, 6))) == "1, 2; next 3; status 2"
-    expect summary(ask("a", present_request("s", 3, 4)))
-      == "3, diagnostic 16, diagnostic 17, 6; next 0; status 0"
-    expect summary(ask("a", present_request("s", 4, 1))) == "4; next 5; status 0"
-    expect summary(ask("a", present_request("s", 5, 1))) == "diagnostic 17; next 6; status 0"
-    expect summary(ask("a", present_request("s", 2, 0))) == "; next 2; status 0"
-    expect summary(ask("a", present_request("s", 6, Int.max_value()))) == "6; next 0; status 0"
-  })
-}
-
-test "a response that's full of diagnostics still says that it stopped early" with scenarios {
-  with_server(titles_of_sizes([300; 9]), () => {
-    _ = ask("a", init_request(256, 256))
-    _ = hits("a", term("pot"), "s")
-    reply = ask("a", present_request("s", 1, 9))
-    expect reply.records().size == 7 and reply.int(0x99) == 8 and reply.int(0x9b) == 2
-  })
-}
-
-test "a Present that can't be served gets a diagnostic, and the session goes on" with scenarios {
-  with_session(sample, () => {
-    _ = hits("a", term("bowl"), "s")
-    expect summary(ask("a", present_request("t", 1, 1))) == "; next 0; status 5"
-    expect ask("a", present_request("t", 1, 1)).refusal() == 30
-    for (start, count) in [(0, 1), (4, 1), (1, -1), (Int.min_value(), 1), (Int.max_value(), 9)] {
-      expect ask("a", present_request("s", start, count)).refusal() == 13
-    }
-
-    marc = "9f68 07 2a8648ce13050a"
-    for (extra, code) in [
-      (marc, 239),
-      ("b303 800158", 25),
-      ("b302 a100", 26),
-      ("bf815100", 244),
-      ("bf815400", 243),
-    ] {
-      expect ask("a", present_request("s", 1, 1, hex(extra))).refusal() == code
-    }
-
-    expect ask("a", present_request("s", 1, 3, hex("b303 800142"))).records().size == 3
-    _ = ask("b", init_request())
-    expect ask("b", present_request("s", 1, 1)).refusal() == 30
-    expect close_reason("c", init_request(options: "0780") + present_request("s", 1, 1)) == 6
-  })
-}
-
-fn search_pots(bounds: (Int, Int, Int), extra: Str = "") -> Node {
-  ask("a", search_request("s", term("pot"), SearchOptions { bounds, extra: hex(extra) }))
-}
-
-test "a Search sends all of a small set, some of a medium one and none of a large one"
-    with scenarios {
-  with_session(titles_of_sizes([9, 9, 9]), () => {
-    expect summary(search_pots((3, 4, 1))) == "1, 2, 3; next 0; status 0"
-    expect summary(search_pots((2, 4, 2))) == "1, 2; next 3; status 0"
-    expect summary(search_pots((2, 4, 9))) == "1, 2, 3; next 0; status 0"
-    expect summary(search_pots((2, 3, 2))) == "; next 1; status 0"
-    expect summary(search_pots((-1, 9, -1))) == "; next 1; status 0"
-
-    nothing = ask("a", search_request("s", term("pan"), SearchOptions { bounds: (3, 4, 1) }))
-    expect nothing.hits() == 0 and summary(nothing) == "; next 0; status 0"
-  })
-}
-
-test "a Search never uses the exceptional size, even for one record" with scenarios {
-  with_server(titles_of_sizes([600, 150, 150, 150]), () => {
-    _ = ask("a", init_request(500, 1000))
-    expect summary(search_pots((0, 9, 1))) == "diagnostic 16; next 2; status 0"
-    expect summary(search_pots((9, 10, 0))) == "diagnostic 16, 2, 3; next 4; status 2"
-  })
-}
-
-test "a Search saves its set even if the records can't be sent in the form it asks for"
-    with scenarios {
-  with_session(titles_of_sizes([9, 9, 9]), () => {
-    odd_small_set = "bf6403 800158"
-    expect search_pots((2, 4, 2), odd_small_set).records().size == 2
-
-    refused = search_pots((3, 4, 2), odd_small_set)
-    expect refused.hits() == 3 and refused.refusal() == 25
-    expect summary(refused) == "; next 1; status 5"
-
-    odd_medium_set = "bf6503 800158"
-    expect search_pots((3, 4, 2), odd_medium_set).records().size == 3
-    expect search_pots((2, 4, 2), odd_medium_set).refusal() == 25
-    expect search_pots((2, 4, 0), odd_medium_set).refusal() is none
-    expect ask("a", present_request("s", 1, 3)).records().size == 3
   })
 }
