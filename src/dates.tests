@@ -11,6 +11,7 @@ test "a year may have an era, a unit or a day" {
   for date in ["1720", "1720年", "1720-03-05", "1720-02-29"] { expect_spans([(date, 1720, 1720)]) }
   for date in ["79", "AD 79", "79 AD", "79 CE", "0079-08-24"] { expect_spans([(date, 79, 79)]) }
   for date in ["500 BC", "500 BCE"] { expect_spans([(date, -500, -500)]) }
+  expect_spans([("1700-02-29", 1700, 1700)])
   expect_spans([("9999", 9999, 9999), ("9999999 BC", -9_999_999, -9_999_999)])
 }
 
@@ -90,6 +91,7 @@ test "a range runs from its first part's beginning to its second part's end" {
     ("18th century-1750", 1700, 1750),
     ("30 BC to AD 14", -30, 14),
     ("30 BC-14", -30, 14),
+    ("480 BC-450", -480, 450),
     ("1720-03-05-1721-01-01", 1720, 1721),
     ("1720-03-05 to 1720-03-06", 1720, 1720),
     ("9999999 BC-9999", -9_999_999, 9999),
@@ -144,7 +146,9 @@ test "a short number is a century too, if it's alone before a range's century" {
   expect_spans([("c. 12-13th century", 1095, 1304), ("17-mid-18th century", 1600, 1766)])
   expect_spans([("2-3rd century AD", 100, 299), ("5-4th century BC", -499, -300)])
   expect_spans([("AD 50-2nd century", 50, 199), ("100-2nd century", 100, 199)])
+  expect_spans([("5-1st century BC", -499, -1)])
   expect_no_spans(["50-2nd century", "07-8th century", "late 17-18th century", "17-18 century"])
+  expect_no_spans(["18-17th century"])
 }
 
 test "a short year or decade needs an era, unless it's a lone number or a shortened end" {
@@ -152,6 +156,11 @@ test "a short year or decade needs an era, unless it's a lone number or a shorte
   expect_spans([("AD 25-220", 25, 220), ("25-220 AD", 25, 220), ("AD 14-37", 14, 37)])
   expect_spans([("c. 79 AD", 74, 84), ("79", 79, 79), ("1715-25", 1715, 1725)])
   expect_spans([("618-907", 618, 907), ("c500", 495, 505)])
+}
+
+test "only a year of four digits may begin with 0, and it needs no era" {
+  expect_spans([("c. 0079", 74, 84)])
+  expect_no_spans(["AD 05"])
 }
 
 type Third = early | mid | late

@@ -230,6 +230,12 @@ test "a longer word or another number is another location" {
   expect not Leak.other_location.is_refused("Case 1-12", "Case 11-2")
 }
 
+test "punctuation separates the decimal digits of any script, but not Roman numerals" {
+  expect Leak.other_location.is_refused("Room III", "Room I-II")
+  expect Leak.other_location.is_refused("Case १/१२", "Case १-१२")
+  expect not Leak.other_location.is_refused("Case ११-२", "Case १-१२")
+}
+
 // A letter or a numeral, and what two spellings put after each of its characters.
 data Spaced { letter: u8, gaps: [u8; 2] }
 

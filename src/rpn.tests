@@ -209,3 +209,30 @@ test "a search of words is refused for its term before its attributes" {
   expect verdict(operand(attributes, word)) == "125 it has no letters or digits"
   expect verdict(type_1(term("?", [(1, 30), (2, 6)]))) == "125 it has no letters or digits"
 }
+
+test "the first attribute that can't be honored is the one that's refused" {
+  expect verdict(type_1(term("1720", [(5, 2), (1, 7)]))) == "120 2"
+  expect verdict(type_1(term("1720", [(1, 7), (5, 2)]))) == "114 7"
+  expect verdict(type_1(term("1720", [(1, 30), (2, 1), (1, 4)]))) == "123 1"
+  expect verdict(type_1(term("1720", [(1, 4), (2, 1), (1, 30)]))) == "117 1"
+  expect verdict(type_1(term("1720", [(3, 1), (5, 1), (1, 30), (2, 1)]))) == "119 1"
+  expect verdict(type_1(term("1720", [(5, 1), (3, 1), (1, 30), (2, 1)])))
+    == "123 a period can't be truncated"
+}
+
+fn attribute(kind: Int, value: Int, extra: [u8] = []) -> List<u8> {
+  element(0x30, extra + number(0x9f78, kind) + number(0x9f79, value))
+}
+
+test "a period's relation isn't blamed for a fault that comes before its use" {
+  year = element(0x9f2d, "1720")
+  less = attribute(2, 1)
+  gils = element(0x81, hex("2a8648ce130305"))
+  complex = element(0x30, number(0x9f78, 5) + hex("bf816000"))
+  expect verdict(operand(less + attribute(1, 30, gils), year)) == "121 1.2.840.10003.3.5"
+  expect verdict(operand(less + complex + attribute(1, 30), year)) == "246 "
+  expect verdict(operand(less + less + attribute(1, 30), year)) == "123 2"
+
+  // Nothing is read after an attribute that has no type, so this one is a search of words.
+  expect verdict(operand(less + element(0x30, []) + attribute(1, 30), year)) == "117 1"
+}

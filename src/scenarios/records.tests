@@ -1,8 +1,10 @@
 // Fetching records by Present or with a Search, within the sizes that were agreed.
 import server/scenarios { write_bytes }
+import ../catalogue_file { Line, file_of }
 import ../client { Node, SearchOptions, hex, init_request, present_request, search_request, term }
 import ../main {
-  ask, close_reason, hits, sample, summary, titles_of_sizes, with_server, with_session,
+  ask, close_reason, hits, sample, summary, titles_found, titles_of_sizes, with_server,
+  with_session,
 }
 
 test "Present sends plain-text records, with no confidential location" with scenarios {
@@ -114,5 +116,13 @@ test "a Search saves its set even if the records can't be sent in the form it as
     expect search_pots((2, 4, 2), odd_medium_set).refusal() == 25
     expect search_pots((2, 4, 0), odd_medium_set).refusal() is none
     expect ask("a", present_request("s", 1, 3)).records().size == 3
+  })
+}
+
+test "titles are ordered as they're spelled, whatever the file's order" with scenarios {
+  titles: List<Text> = ["'Alam", "Zebra", "ʿAlam", "パン", "ｶﾞﾗｽ"]
+  lines = titles.map(title => Line { title, materials: "oak" })
+  with_session(file_of(each(lines, lines.reversed(), lines[2..] + lines[..2])), () => {
+    expect titles_found(term("oak")) == titles
   })
 }

@@ -1,11 +1,12 @@
 // Searches, their Boolean operators and the result sets that they save.
 import tasks
 import server/scenarios { write_bytes }
+import ../catalogue_file { file_of_titles }
 import ../client {
   SearchOptions, close_request, combine, element, hex, init_request, present_request, result_set,
   search_request, term,
 }
-import ../main { ask, close_reason, hits, sample, with_server, with_session }
+import ../main { ask, close_reason, hits, sample, titles_found, with_server, with_session }
 
 test "a search and its response have the standard's bytes" with scenarios {
   with_session(sample, () => {
@@ -86,6 +87,17 @@ test "a result set can be reused and replaced, but only with leave" with scenari
     expect failed.hits() is none and failed.refusal() == 114 and failed.int(0x9a) == 3
     expect ask("a", search_request("default", result_set("bowls"))).refusal() == 30
     expect hits("a", result_set("copy")) == 2
+  })
+}
+
+test "names that differ only in case are different sets" with scenarios {
+  with_session(file_of_titles(["Bowl"]), () => {
+    expect hits("a", term("bowl"), "Mine") == 1
+    expect ask("a", present_request("mine", 1, 1)).refusal() == 30
+
+    keep = SearchOptions { may_replace: false }
+    expect ask("a", search_request("mine", term("jar"), keep)).hits() == 0
+    expect titles_found(result_set("Mine")) == ["Bowl"]
   })
 }
 

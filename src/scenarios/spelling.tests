@@ -62,6 +62,15 @@ test "a kana is the same at either width, and keeps its mark across a space" wit
   })
 }
 
+test "a voicing mark that makes no letter is an accent, and other signs separate" with scenarios {
+  titles: List<Text> = ["セ\u{309a}", "ｾﾟ", "カ\u{309b}ラス", "北\u{200d}斎", "½ crown"]
+  with_session(file_of_titles(titles), () => {
+    expect titles_found(term("セ")) == ["セ\u{309a}", "ｾﾟ"]
+    expect titles_found(term("北 斎")) == ["北\u{200d}斎"]
+    for word in ["ガラス", "カラス", "北斎", "1/2"] { expect titles_found(term(word)) == [] }
+  })
+}
+
 test "Hebrew, Arabic and Hindi are matched by whole words" with scenarios {
   (title, word, inside) =
     each(("קערה גדולה", "קערה", "ערה"), ("وعاء كبير", "كبير", "كب"), ("बुद्ध मूर्ति", "मूर्ति", "मूर्"))

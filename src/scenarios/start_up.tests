@@ -68,3 +68,19 @@ test "a previous location has to be text, on one line if it's public, and its ma
   )
   expect_refused(contents, "line 1 of the catalogue: {reason}")
 }
+
+test "of several faults, a line's own comes first, and then the first exposed location"
+    with scenarios {
+  lines = [
+    `{"title": "Jug", "location": "Vault 3", "location_is_public": true, "previous_location": "Vault 4", "previous_location_is_public": true}`,
+    `{"title": "Ring", "location": "Vault 4"}`,
+    `{"title": "Ring", "location": "Vault 3"}`,
+    `{"title": "Ring", "location": "Vault 3"}`,
+    `{"title": " ", "earliest_year": 5}`,
+  ]
+  (count, message) = each(
+    (4, "can't use line 1 of the catalogue: its location is public, but confidential on line 3"),
+    (5, "can't use line 5 of the catalogue: its title is blank"),
+  )
+  expect_refused(lines[..count].join("\n"), message)
+}
