@@ -3,8 +3,8 @@
 import io
 import json { Json }
 import ./object { Field, Object }
+import ./place { mentions, place_key }
 import ./span { Span }
-import ./words { mentions, place_key }
 
 // One line of the file.
 type Entry {

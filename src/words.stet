@@ -1,4 +1,5 @@
-// Splits text into the words that a search compares.
+// Splits text into the words that a search compares. place.stet starts from the same words, so a
+// change to what `words_of` gives also changes which confidential locations are recognized.
 import text_search
 import unicode
 
@@ -40,8 +41,9 @@ pub fn runs_of(text: Str) -> List<List<Text>> {
     was_unspaced = segment.is_unspaced or (is_joined and segment.text.chars.all(is_mark))
   }
 
-  // Text that's copied from a PDF may have a space between a letter and its mark. That space
-  // doesn't count, but a word still ends at it, so the run is given both ways.
+  // Text that's copied from a PDF may have a space between an unspaced letter and its mark. That
+  // space doesn't count, but a word may still end at it, so the run is given both ways. Only a kana
+  // is always joined to its mark, by `drop_spaces_after_kana`.
   for at in 0..runs.size {
     if runs[at][1..].any(starts_with_mark) { runs.push(segments_of(runs[at].join(""))) }
   }
@@ -76,7 +78,7 @@ fn is_unspaced_letter(c: Char) -> Bool {
 }
 
 // The voicing marks of half-width katakana count too, though Unicode has them as letters.
-fn is_mark(c: Char) -> Bool {
+pub fn is_mark(c: Char) -> Bool {
   unicode.category(c) is :nonspacing_mark | :spacing_mark or c is 'ﾞ' | 'ﾟ'
 }
 
@@ -121,6 +123,9 @@ fn respell(text: Str) -> Text {
   spelled
 }
 
+// A kana and its voicing mark make another letter, so no word ends between them. Unlike the
+// spaces that `runs_of` closes up, these have to go before `fold`, which would drop the lone mark
+// as an accent.
 fn drop_spaces_after_kana(edit text: Text) {
   var before = unicode.split_suffix_where(text, is_space).0
   end = before.size
@@ -128,82 +133,11 @@ fn drop_spaces_after_kana(edit text: Text) {
   if unicode.script(last) is :hiragana | :katakana { text.truncate(end) }
 }
 
-// Gives the same text however a place is punctuated or spaced, except between two digits.
-pub fn place_key(place: Str) -> Text { pieces_of(place).join("") }
-
-// Whether a reader would see, anywhere in the text, the place that has this key.
-pub fn mentions(text: Str, key: Str) -> Bool {
-  pieces = pieces_of(text)
-  for start in 0..pieces.size {
-    var rest = key
-    for piece in pieces[start..] {
-      rest = rest.strip_prefix(piece) else break
-      if rest.is_empty() { return true }
-    }
-  }
-
-  false
-}
-
-// Splits text wherever the mention of a place may begin or end. Chinese and Thai have no spaces,
-// and Korean and Hebrew join "in" to its noun. So only digits and letters that have case stay
-// together, and any other character of a word is a piece by itself. What's between two words is
-// left out, but between two digits it becomes a space, since 1-12 isn't 11-2.
-fn pieces_of(text: Str) -> List<Text> {
-  var pieces = List<Text>(), was_digit = false
-  for word in words_of(rejoin_letters(text)) {
-    if was_digit and word.decode_char(0) is some((first, _)) and unicode.is_digit(first) {
-      pieces.push(" ")
-    }
-
-    var run = ""
-    for c in word.chars {
-      was_digit = unicode.is_digit(c)
-      if was_digit or unicode.is_lower(c) or unicode.is_upper(c) {
-        run.push_char(c)
-      } else {
-        pieces.push(replace(edit run, ""))
-        pieces.push("{c}")
-      }
-    }
-
-    pieces.push(run)
-  }
-
-  pieces.retain(piece => not piece.is_empty())
-  pieces
-}
-
-// A letter such as й or ガ may be written as several characters, and would fold to another letter
-// if punctuation or a space came between them. So this moves any such gap to the end of the letter.
-fn rejoin_letters(text: Str) -> Text {
-  if text.is_ascii() { return text }
-  var joined = "", gap = ""
-  for c in text.chars {
-    if not is_word_char(c) or is_apostrophe_letter(c) {
-      gap.push_char(c)
-      continue
-    }
-
-    if not gap.is_empty() and not continues_letter(c) {
-      joined.add(gap)
-      gap.clear()
-    }
-
-    joined.push_char(c)
-  }
-
-  joined
-}
-
-// Besides marks, Unicode composes Hangul's vowels and final consonants, and a vowel of Kirat Rai.
-fn continues_letter(c: Char) -> Bool { is_mark(c) or c is '\u{1161}'..='\u{11c2}' | '\u{16d67}' }
-
 // ʻ, ʼ, ʾ and ʿ count as apostrophes, though Unicode has them as letters.
-fn is_apostrophe_letter(c: Char) -> Bool { c is '\u{2bb}' | '\u{2bc}' | '\u{2be}' | '\u{2bf}' }
+pub fn is_apostrophe_letter(c: Char) -> Bool { c is '\u{2bb}' | '\u{2bc}' | '\u{2be}' | '\u{2bf}' }
 
 // Many scripts write their vowels as marks, so those are part of a word too.
-fn is_word_char(c: Char) -> Bool {
+pub fn is_word_char(c: Char) -> Bool {
   unicode.is_letter(c)
     or unicode.category(c) is :decimal_number | :letter_number | :other_number
     or is_mark(c)
@@ -219,8 +153,6 @@ expect words_of("一九〇五") == ["一九〇五"]
 // These marks are part of the spelling.
 expect words_of("ガラス мой कुल") == ["ガラス", "мой", "कुल"]
 expect words_of(" -- ").is_empty()
-expect pieces_of("第12収蔵庫, Shelf 3b") == ["第", "12", "収", "蔵", "庫", "shelf", "3b"]
-expect place_key("H.S.V. 3, case 1-12") == "hsv3case1 12"
 expect segments_of("伊万里bowl第112号") == ["伊", "万", "里", "bowl", "第", "112", "号"]
 
 expect runs_of("葛飾 北斎、Edo era 1831 年")

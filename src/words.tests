@@ -1,3 +1,5 @@
+import ./place { pieces_of }
+
 // Unicode has no letters, numerals or marks between plane 3 and plane 14, or after those.
 fn chars_where(is_wanted: fn(Char) -> Bool) -> List<Char> {
   var chars = List<Char>()
