@@ -1,7 +1,7 @@
 // Recognizes a place however it's written, so that start-up can refuse a file that would give away
 // a confidential location. No search uses this.
 import unicode
-import ./words { is_apostrophe_letter, is_mark, is_word_char, words_of }
+import ./words { is_apostrophe_letter, is_mark, is_voicing_mark, is_word_char, words_of }
 
 // Gives the same text however a place is punctuated or spaced, except between two digits.
 pub fn place_key(place: Str) -> Text { pieces_of(place).join("") }
@@ -74,7 +74,9 @@ fn rejoin_letters(text: Str) -> Text {
 }
 
 // Besides marks, Unicode composes Hangul's vowels and final consonants, and a vowel of Kirat Rai.
-fn continues_letter(c: Char) -> Bool { is_mark(c) or c is '\u{1161}'..='\u{11c2}' | '\u{16d67}' }
+fn continues_letter(c: Char) -> Bool {
+  is_mark(c) or is_voicing_mark(c) or c is '\u{1161}'..='\u{11c2}' | '\u{16d67}'
+}
 
 expect pieces_of("第12収蔵庫, Shelf 3b") == ["第", "12", "収", "蔵", "庫", "shelf", "3b"]
 expect place_key("H.S.V. 3, case 1-12") == "hsv3case1 12"

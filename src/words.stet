@@ -73,14 +73,14 @@ fn is_unspaced_letter(c: Char) -> Bool {
     :han | :bopomofo | :hiragana | :katakana | :hangul | :thai | :lao | :khmer | :myanmar =>
       unicode.is_letter(c) or unicode.category(c) is :letter_number
     // Unicode gives these to no one script, since Japanese has several.
-    else => c is '〆' | '〱'..='〵' | '〼' | 'ー' | 'ｰ' | 'ﾞ' | 'ﾟ'
+    else => c is '〆' | '〱'..='〵' | '〼' | 'ー'
   }
 }
 
-// The voicing marks of half-width katakana count too, though Unicode has them as letters.
-pub fn is_mark(c: Char) -> Bool {
-  unicode.category(c) is :nonspacing_mark | :spacing_mark or c is 'ﾞ' | 'ﾟ'
-}
+pub fn is_mark(c: Char) -> Bool { unicode.category(c) is :nonspacing_mark | :spacing_mark }
+
+// At either width. Unicode has the half-width ones as letters, and `respell` makes them marks.
+pub fn is_voicing_mark(c: Char) -> Bool { c is '\u{3099}' | '\u{309a}' | 'ﾞ' | 'ﾟ' }
 
 fn starts_with_mark(text: Str) -> Bool { text.decode_char(0) is some((c, _)) and is_mark(c) }
 
@@ -110,7 +110,7 @@ fn is_accent(c: Char) -> Bool {
 fn respell(text: Str) -> Text {
   var spelled = ""
   for c in text.chars {
-    if c is '\u{3099}' | '\u{309a}' | 'ﾞ' | 'ﾟ' { drop_spaces_after_kana(edit spelled) }
+    if is_voicing_mark(c) { drop_spaces_after_kana(edit spelled) }
     match unicode.category(c) {
       _ if is_apostrophe_letter(c) => spelled.add("'")
       _ if c is 'ｦ'..='ﾟ' => spelled.add(unicode.nfkc("{c}"))

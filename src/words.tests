@@ -65,8 +65,19 @@ test "a word is split beside the letters of the unspaced scripts, and beside not
 
   // Latin text has the apostrophe and the tone marks below U+0300 too.
   for c in chars_where(c => unicode.is_letter(c) or unicode.category(c).label is "Nl" | "Nd") {
+    if c is 'ｦ'..='ﾟ' { continue }  // No word has one, as the next test shows.
     is_unspaced = used.has(Int(c)) and Int(c) >= 0x300 and not unicode.is_digit(c)
     expect (c, segments_of("a{c}b").size) == (c, if is_unspaced { 3 } else { 1 })
+  }
+}
+
+test "half-width katakana are replaced before a word is split" {
+  for c in chars_where(is_word_char) {
+    expect (c, words_of("a{c}b").join("").chars.any(kept => kept is 'ｦ'..='ﾟ')) == (c, false)
+  }
+
+  for letter in chars_where(c => c is 'ｦ'..='ﾝ') {
+    expect (letter, segments_of(words_of("a{letter}b")[0]).size) == (letter, 3)
   }
 }
 
@@ -75,7 +86,7 @@ test "an unspaced letter keeps its marks" {
   expect segments_of("ເຈົ້າ") == ["ເ", "ຈົ້", "າ"]
   expect segments_of("ព្រះ") == ["ព្", "រះ"]
   expect segments_of("ဘုရား") == ["ဘု", "ရား"]
-  expect segments_of("ｶﾞﾗｽ") == ["ｶﾞ", "ﾗ", "ｽ"]
+  expect segments_of(words_of("ｶﾞﾗｽ")[0]) == ["ガ", "ラ", "ス"]
 }
 
 test "spaces don't count beside an unspaced letter, and do anywhere else" {
