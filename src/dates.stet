@@ -6,13 +6,21 @@ import ./span { Span, between }
 pub fn read(date: Str) -> Span? {
   lower = date.lower_ascii()
   tokens = tokens_of(lower)
+  allows_short = allows_short_years(tokens)
   match tokens {
-    [digits] => year(try number(digits), :ad)  // A lone number is a year, however short.
-    ["c" | "ca", ".", ..] => circa(try part_or_range(tokens[2..]))
-    ["c" | "ca" | "circa", ..] => circa(try part_or_range(tokens[1..]))
-    else => part_or_range(tokens)
+    ["c" | "ca", ".", ..] => circa(try part_or_range(tokens[2..], allows_short))
+    ["c" | "ca" | "circa", ..] => circa(try part_or_range(tokens[1..], allows_short))
+    else => part_or_range(tokens, allows_short)
   }
 }
+
+// A short number is a year only if it's the whole date, or the date names an era. Otherwise it's
+// more likely a century, a month or a year's last digits, as in "C19", "12-1985" or "60s".
+fn allows_short_years(tokens: [Str]) -> Bool {
+  tokens.size == 1 or tokens.any(token => era_named(token) is not none)
+}
+
+fn is_short(digits: Str) -> Bool { digits.size <= 2 }
 
 // Adds five years on each side, and a year 0 isn't one of them.
 fn circa(span: Span) -> Span? {
@@ -22,53 +30,35 @@ fn circa(span: Span) -> Span? {
 }
 
 // A part may have hyphens of its own, so each hyphen is tried as the one that joins two parts.
-fn part_or_range(tokens: [Str]) -> Span? {
-  whole = part_of(tokens)
-  if whole.era is none and whole.has_short_year() { return none }
-  if whole.span() is some(span) { return span }
+fn part_or_range(tokens: [Str], allows_short: Bool) -> Span? {
+  if part_of(tokens, allows_short).span() is some(span) { return span }
   for at, token in tokens {
     if token is not "-" | "–" | "to" { continue }
-    if range(part_of(tokens[..at]), part_of(tokens[at + 1..])) is some(span) { return span }
+    first = part_of(tokens[..at], allows_short)
+    second = part_of(tokens[at + 1..], allows_short)
+    if range(first, second) is some(span) { return span }
   }
 
   none
 }
 
 fn range(first: Part, second: Part) -> Span? {
-  if first.is_day() and second.is_day() and first.tokens > second.tokens { return none }
-
-  // The 17 of "17-18th century" is a century too.
-  if first.is_short_number() and second.tokens is [.., "century"] {
-    return until(try years_of_century(try number(first.tokens[0]), second.era else :ad), second)
-  }
-
-  has_era = first.era is not none or second.era is not none
-  if not has_era and first.has_short_year() { return none }
   start = try first.span_before(second)
-  as_written = if has_era or not second.has_short_year() { until(start, second) } else { none }
-  full_year = expanded_year(first, second) else return as_written
-  expanded = until(start, Part { tokens: [full_year], era: second.era })
-  if second.era is none { return expanded }
-
-  // With an era, the two digits are also a year by themselves, and "1750-25 BC" could end in
-  // either.
-  if expanded is none {
-    as_written
-  } else if as_written is none or as_written == expanded {
-    expanded
-  } else {
-    none
-  }
+  if days_run_backwards(first, second) { return none }
+  sole_reading(join(start, second.span()), join(start, second.shortened_after(first)))
 }
 
-fn until(start: Span, end: Part) -> Span? { between(start.first, (try end.span()).last) }
+// A span has only years, so it can't show that two days of one year are out of order.
+fn days_run_backwards(first: Part, second: Part) -> Bool {
+  first.day() is some(from) and second.day() is some(to) and from > to
+}
 
-// Returns the "1725" of "1715-25".
-fn expanded_year(first: Part, second: Part) -> Text? {
-  [full] = first.tokens else return none
-  [short] = second.tokens else return none
-  if first.era is not none or full.size != 4 or short.size != 2 { return none }
-  full.first_bytes(2) + short
+fn join(start: Span, end: Span?) -> Span? { between(start.first, (try end).last) }
+
+// "1750-25 BC" could end in 25 BC or in 1725 BC, so it has no span.
+fn sole_reading(one: Span?, other: Span?) -> Span? {
+  if one is not none and other is not none and one != other { return none }
+  one else other
 }
 
 // Splits a date into numbers, words and single signs, without its spaces or its eras' full stops.
@@ -112,46 +102,90 @@ fn after_initials(text: Str, initials: Str) -> Str? {
 
 type Era = bc | ad
 
-// A date that isn't a range. Its tokens leave out its era.
-data Part { tokens: [Str], era: Era? }
+fn era_named(token: Str) -> Era? {
+  match token {
+    "ad" | "ce" => :ad
+    "bc" | "bce" => :bc
+    else => none
+  }
+}
 
-fn part_of(tokens: [Str]) -> Part {
+// A date that isn't a range. Its tokens leave out its era, and `allows_short` is what
+// `allows_short_years` says of the whole date.
+data Part { tokens: [Str], era: Era?, allows_short: Bool }
+
+fn part_of(tokens: [Str], allows_short: Bool) -> Part {
   match tokens {
-    ["ad", _] => Part { tokens: tokens[1..], era: :ad }
-    [.., "ad" | "ce"] => Part { tokens: tokens[..tokens.size - 1], era: :ad }
-    [.., "bc" | "bce"] => Part { tokens: tokens[..tokens.size - 1], era: :bc }
-    else => Part { tokens, era: none }
+    ["ad", _] => Part { tokens: tokens[1..], era: :ad, allows_short }
+    [.., last] if era_named(last) is some(era) => Part {
+      tokens: tokens[..tokens.size - 1],
+      era,
+      allows_short,
+    }
+    else => Part { tokens, era: none, allows_short }
   }
 }
 
 fn Part.span(self) -> Span? {
   era = @era else :ad
   match @tokens {
-    [digits] => year(try number(digits), era)
-    [digits, "年"] if @era is none => year(try number(digits), era)
-    [digits, "s"] if @era is none => decade(try number(digits))
-    [digits, "-", month, "-", day] if @era is none and day_exists(digits, month, day) =>
-      year(try number(digits), era)
+    [digits] => year(try @year_number(digits), era)
+    [digits, "年"] if @era is none => year(try @year_number(digits), era)
+    [digits, "s"] if @era is none => decade(try @year_number(digits))
     [.., "century"] => century(@tokens[..@tokens.size - 1], era)
-    else => none
+    else => year((try @day()).year, era)
   }
+}
+
+fn Part.year_number(self, digits: Str) -> Count? {
+  if is_short(digits) and not @allows_short { none } else { number(digits) }
 }
 
 // The first part of a range may leave out the second's era, or its word "century".
 fn Part.span_before(self, second: Part) -> Span? {
   era = if @era is none and second.era == :bc { second.era } else { @era }
-  if Part { tokens: @tokens, era }.span() is some(span) { return span }
-  if second.tokens is [.., "century"] { century(@tokens, era else :ad) } else { none }
+  borrowed = if second.tokens is [.., "century"] { @as_century(era else :ad) } else { none }
+  borrowed else Part { ..self, era }.span()
 }
 
-fn Part.is_day(self) -> Bool { @tokens is [_, "-", _, "-", _] }
+// Reads the "late 17th" of "late 17th-18th century", or the "17" of "17-18th century".
+fn Part.as_century(self, era: Era) -> Span? {
+  match @tokens {
+    [digits] if @era is none and is_short(digits) => years_of_century(try number(digits), era)
+    else => century(@tokens, era)
+  }
+}
 
-fn Part.is_short_number(self) -> Bool { @era is none and @tokens is [digits] and digits.size <= 2 }
+// Reads the "25" of "1715-25" as 1725.
+fn Part.shortened_after(self, first: Part) -> Span? {
+  [full] = first.tokens else return none
+  [ending] = @tokens else return none
+  if first.era is not none or full.size != 4 or ending.size != 2 { return none }
+  year(try number(full.first_bytes(2) + ending), @era else :ad)
+}
 
-// With no era in the date, it's more likely a century, a month or a year's last digits, as in
-// "C19", "12-1985" or "60s".
-fn Part.has_short_year(self) -> Bool {
-  @tokens is [digits] | [digits, "年" | "s"] and digits.size <= 2
+data Day { year: Count, month: Int, day: Int }
+
+Day is Ordered
+
+// Reads a day that exists, such as "1720-03-05".
+fn Part.day(self) -> Day? {
+  [yyyy, "-", mm, "-", dd] = @tokens else return none
+  if @era is not none or yyyy.size != 4 or mm.size != 2 or dd.size != 2 { return none }
+  date = Day { year: try number(yyyy), month: try mm.to_int(), day: try dd.to_int() }
+  if date.exists() { date } else { none }
+}
+
+fn Day.exists(self) -> Bool {
+  days = match @month {
+    1 | 3 | 5 | 7 | 8 | 10 | 12 => 31
+    4 | 6 | 9 | 11 => 30
+    // The date may be Julian, so 1700 is a leap year too.
+    2 => if @year % 4 == 0 { 29 } else { 28 }
+    else => return false
+  }
+
+  1 <= @day <= days
 }
 
 // The number of a year or a century, in either era.
@@ -172,18 +206,6 @@ fn year(count: Count, era: Era) -> Span? {
 fn decade(first: Count) -> Span? {
   if first % 10 != 0 { return none }
   between(first, first + if first % 100 == 0 { 99 } else { 9 })
-}
-
-fn day_exists(year_digits: Str, month: Str, day: Str) -> Bool {
-  days = match month {
-    "01" | "03" | "05" | "07" | "08" | "10" | "12" => 31
-    "04" | "06" | "09" | "11" => 30
-    // The date may be Julian, so 1700 is a leap year too.
-    "02" => if number(year_digits) is some(count) and count % 4 == 0 { 29 } else { 28 }
-    else => return false
-  }
-
-  year_digits.size == 4 and day.size == 2 and day.to_int() is some(nth) and 1 <= nth <= days
 }
 
 // Reads what comes before the word "century", such as "mid-18th".

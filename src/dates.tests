@@ -167,7 +167,7 @@ type Third = early | mid | late
 type Nth = Int where 1 <= it <= 20
 type Digits = Int where 1 <= it <= 2100
 
-// A part of a date, which is spelled out and given its years from the ticket's table.
+// A part of a date, which is spelled out and given its years from README.md's table.
 type Form = ad(Digits) | bc(Digits) | day(Digits) | century(Nth, Third?, is_bc: Bool)
 
 fn Form.spell(self) -> Text {
