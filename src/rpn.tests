@@ -1,6 +1,9 @@
+import ./catalogue { Term }
 import ./client {
   any_term, bib1, combine, element, hex, number, numeric_term, result_set, term, type_1,
 }
+import ./object { Field }
+import ./span { Relation }
 
 fn read_query(bytes: [u8]) -> Query { decode(ber.parse(bytes)[0]) }
 
