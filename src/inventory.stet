@@ -1,5 +1,8 @@
 // Reads the museum's file. This is the only module that sees a confidential location: it gives out
 // nothing but Objects, which have none, so no search or response can depend on one.
+//
+// A location, present or previous, is public only if it's marked so. An unmarked present location
+// is *confidential*, and a file that gives it away is refused. An unmarked previous one is ignored.
 import io
 import json { Json }
 import ./object { Field, Object }
@@ -97,7 +100,12 @@ spec fn Entry.is_shown_as(self, object: Object) -> Bool {
     and object.years?.first == @earliest_year
     and object.years?.last == @latest_year
     and object.materials == @materials
-    and if @location_is_public { object.location == @location } else { object.location.size == 0 }
+    and @shows_only_marked_locations(object)
+}
+
+// Each of the object's locations is the entry's if that's marked as public, and is otherwise empty.
+spec fn Entry.shows_only_marked_locations(self, object: Object) -> Bool {
+  (if @location_is_public { object.location == @location } else { object.location.size == 0 })
     and if @previous_location_is_public {
       object.previous_location == @previous_location
     } else {
@@ -106,7 +114,7 @@ spec fn Entry.is_shown_as(self, object: Object) -> Bool {
 }
 
 // The entry's location is confidential, and is this place, however it's punctuated or spaced.
-spec fn Entry.is_hidden_at(self, place: Str) -> Bool {
+spec fn Entry.is_confidential_at(self, place: Str) -> Bool {
   not @location_is_public
     and place_key(@location).size > 0
     and place_key(@location) == place_key(place)
@@ -126,8 +134,9 @@ pub fn parse(contents: [u8]) -> Inventory uses nothing {
   // No object is said to have been where one is now kept confidentially.
   claim if succeeds {
     every line in record_lines(contents) {
-      json.decode_strict<Entry>(line) returns entry
-        and every object in result.objects { not entry.is_hidden_at(object.previous_location) }
+      json.decode_strict<Entry>(line) returns entry and every object in result.objects {
+        not entry.is_confidential_at(object.previous_location)
+      }
     }
   }
 
@@ -164,20 +173,25 @@ pub fn parse(contents: [u8]) -> Inventory uses nothing {
 }
 
 fn Entry.public_part(self) -> Object {
-  location: Str = if @location_is_public { @location } else { "" }
   Object {
     title: @title,
     maker: @maker,
     date: @date,
     materials: @materials,
-    location,
+    location: @public_location(),
     previous_location: @public_previous_location(),
     years: @years(),
   }
 }
 
+fn only_if_marked(location: Str, is_public: Bool) -> Str {
+  if is_public { location } else { "" }
+}
+
+fn Entry.public_location(self) -> Str { only_if_marked(@location, @location_is_public) }
+
 fn Entry.public_previous_location(self) -> Str {
-  if @previous_location_is_public { @previous_location } else { "" }
+  only_if_marked(@previous_location, @previous_location_is_public)
 }
 
 fn Entry.years(self) -> Span? { span.between(try @earliest_year, try @latest_year) }
@@ -190,15 +204,13 @@ fn publish(entries: [Entry]) -> List<Object> {
   claim result.size == entries.size
 
   // Every location that's given out is one that the file marks as public.
-  claim every at, object in result {
-    object.location == if entries[at].location_is_public { entries[at].location } else { "" }
-  }
+  claim every at, object in result { entries[at].shows_only_marked_locations(object) }
 
   entries.map(entry => entry.public_part())
 }
 
 // The two differ at most in the locations, present or previous, that aren't marked as public.
-spec fn Entry.differs_only_in_secret(self, other: Entry) -> Bool {
+spec fn Entry.differs_only_in_unmarked_locations(self, other: Entry) -> Bool {
   self == Entry { ..other, location: @location, previous_location: @previous_location }
     and (not @location_is_public or @location == other.location)
     and (not @previous_location_is_public or @previous_location == other.previous_location)
@@ -206,9 +218,9 @@ spec fn Entry.differs_only_in_secret(self, other: Entry) -> Bool {
 
 // Two files give the same objects, whatever their unmarked locations are, and whether or not they
 // record those at all.
-pub proof fn confidential_locations_change_nothing(a: [Entry], b: [Entry]) {
+pub proof fn unmarked_locations_change_nothing(a: [Entry], b: [Entry]) {
   require a.size == b.size
-  require every at, entry in a { entry.differs_only_in_secret(b[at]) }
+  require every at, entry in a { entry.differs_only_in_unmarked_locations(b[at]) }
 
   claim publish(a) == publish(b)
 }
@@ -219,7 +231,7 @@ pub proof fn moving_confidential_objects_changes_nothing(a: [u8], b: [u8]) {
   require every at, line in record_lines(a) {
     json.decode_strict<Entry>(line) returns entry
       and json.decode_strict<Entry>(record_lines(b)[at]) returns other
-      and entry.differs_only_in_secret(other)
+      and entry.differs_only_in_unmarked_locations(other)
   }
 
   claim if parse(a) returns first and parse(b) returns second {
@@ -229,7 +241,7 @@ pub proof fn moving_confidential_objects_changes_nothing(a: [u8], b: [u8]) {
 }
 
 // The location's key, or none if it's public or isn't recorded.
-fn Entry.secret_key(self) -> Text? {
+fn Entry.confidential_key(self) -> Text? {
   if @location_is_public { return none }
   key = place_key(@location)
   if key.is_empty() { none } else { key }
@@ -243,16 +255,16 @@ fn Entry.problem(self) -> Problem? {
   gives_a_year = @earliest_year is not none or @latest_year is not none
   if gives_a_year and object.years is none { return :bad_years }
 
-  secret = @secret_key()
+  confidential = @confidential_key()
   for field in Field.all {
     text = object.field(field)
 
     // A line break could pass for another field in a plain-text record.
     if text.chars.any(is_control_or_line_break) { return :control_character(field) }
-    if secret is some(key) and mentions(text, key) { return :names_its_location(field) }
+    if confidential is some(key) and mentions(text, key) { return :names_its_location(field) }
   }
 
-  if secret is some(key) and object.years is some(years) {
+  if confidential is some(key) and object.years is some(years) {
     if mentions(years.in_words(), key) { return :years_name_its_location }
   }
 
@@ -270,17 +282,19 @@ fn find_exposed_location(entries: [Entry]) -> (Size, Field, Size)? {
   claim if result is some((one, _, other)) { one < entries.size and other < entries.size }
   claim if result is none {
     every kept in entries {
-      every moved in entries { not kept.is_hidden_at(moved.public_previous_location()) }
+      every moved in entries {
+        not kept.is_confidential_at(moved.public_previous_location())
+      }
     }
   }
 
   var confidential = Map<Text, Size>()
   for at, entry in reverse entries {
     invariant every kept in entries[at..] {
-      if kept.secret_key() is some(key) { confidential.has(key) }
+      if kept.confidential_key() is some(key) { confidential.has(key) }
     }
 
-    confidential[entry.secret_key() else continue] = at
+    confidential[entry.confidential_key() else continue] = at
   }
 
   for at, entry in entries {
@@ -289,7 +303,7 @@ fn find_exposed_location(entries: [Entry]) -> (Size, Field, Size)? {
       not confidential.has(place_key(moved.public_previous_location()))
     }
 
-    if entry.location_is_public and confidential.get(place_key(entry.location)) is some(other) {
+    if confidential.get(place_key(entry.public_location())) is some(other) {
       return (at, :location, other)
     }
 
