@@ -17,7 +17,7 @@ These were measured on a machine with 4 cores, for the catalogues of 500,000 rec
 
 | Catalogue | Start-up | Memory at the peak of start-up | Memory after it | A word that's in every record | The heaviest query tried |
 |-|-|-|-|-|-|
-| English (test/run.py) | 2.3 s | 380 MB | 275 MB | 2 ms | 0.6 s |
+| English (test/load.py) | 2.3 s | 380 MB | 275 MB | 2 ms | 0.6 s |
 | Chinese and Japanese, about 30 letters a record (test/unspaced.py) | 9 s | 880 MB | 790 MB | 10 ms | 2.5 s |
 
 ## The catalogue file
@@ -162,7 +162,7 @@ These follow the rules in NOTES.md. The proofs trust Stet's libraries, and say n
 
 The proofs begin at a request that has been decoded, and end at the values that a response is written from and its size in bytes. Reading requests and the bytes of responses are only tested, against a client with its own BER code. So are main's passing the loaded catalogue to each connection, the limits on a request, timeouts and shutdown.
 
-Generated sessions are compared with a plain model, and with the same catalogue after its confidential objects have moved, including objects that look alike. Searches of unspaced text are compared with a model that reads a character at a time. test/run.py runs the built server with 500,000 records and 100 clients, test/unspaced.py with as many in Chinese and Japanese, test/periods.py with as many dated in every form, and test/crowding.py fills it from one address. It hasn't been tried with anyone else's Z39.50 client.
+Generated sessions are compared with a plain model, and with the same catalogue after its confidential objects have moved, including objects that look alike. Searches of unspaced text are compared with a model that reads a character at a time. test/load.py runs the built server with 500,000 records and 100 clients, test/unspaced.py with as many in Chinese and Japanese, test/periods.py with as many dated in every form, and test/crowding.py fills it from one address. It hasn't been tried with anyone else's Z39.50 client.
 
 ## The source
 | In src/ | Job |

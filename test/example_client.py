@@ -1,18 +1,13 @@
-#!/usr/bin/env python3
-"""Checks that the example client asks the built server just what was typed.
-
-PROGRAM is the server and PORT is a free port.
-"""
-import os
+#!/usr/bin/env -S python3 -B
+"""Checks that the example client asks the built server just what was typed."""
 import subprocess
 import sys
 
-EXAMPLES = os.path.join(os.path.dirname(os.path.abspath(__file__)), "..", "examples")
-ADDRESS = f"127.0.0.1:{os.environ['PORT']}"
+from harness import ADDRESS, EXAMPLES, SAMPLE, run_checks, serving
 
 
 def run_client(query):
-    command = [sys.executable, os.path.join(EXAMPLES, "client.py"), ADDRESS, query]
+    command = [sys.executable, EXAMPLES / "client.py", ADDRESS, query]
     return subprocess.run(command, capture_output=True, text=True, timeout=60)
 
 
@@ -22,19 +17,17 @@ def check_refused(query):
     assert ended.stderr.startswith("can't read the query"), (query, ended.stderr)
 
 
-catalogue = os.path.join(EXAMPLES, "objects.jsonl")
-server = subprocess.Popen(
-    [os.environ["PROGRAM"], "--listen", ADDRESS, "--catalogue", catalogue], stdout=subprocess.PIPE
-)
-try:
-    assert server.stdout.readline().startswith(b"listening on")
+def several_words_need_quotes():
     assert run_client('"silver bowl"').stdout.startswith("set 1: 1 found")
     check_refused("silver bowl")
 
-    # These are README.md's searches by period.
+
+def readme_searches_by_period():
     assert "Blue and white bowl" in run_client("@and @attr 1=4 bowl @attr 1=30 @attr 4=4 1700-1750").stdout
     assert run_client('@attr 1=30 @attr 2=104 "18th century"').stdout.startswith("set 1: 3 found")
 
+
+def unreadable_queries():
     # No query in prefix form is the start of another, so each of these is incomplete or too long.
     for query in ["bowl", "@attr 1=4 @attr 5=1 bo", "@or gold @not @attr 1=4 bowl silver"]:
         assert run_client(query).returncode == 0
@@ -46,5 +39,7 @@ try:
 
     for query in ['"silver bowl', "@attr 1=title bowl", "@attr 4 bowl"]:
         check_refused(query)
-finally:
-    server.kill()
+
+
+with serving(SAMPLE):
+    run_checks(several_words_need_quotes, readme_searches_by_period, unreadable_queries)

@@ -1,21 +1,8 @@
-#!/usr/bin/env python3
-"""Runs the built server on a large catalogue with dates of every form, and searches it by period.
-
-PROGRAM is the server and PORT is a free port. RECORDS sets the size of the catalogue.
-"""
-import json
-import os
-import subprocess
-import sys
-import time
+#!/usr/bin/env -S python3 -B
+"""Runs the built server on a large catalogue with dates of every form, and searches it by period."""
 from collections import Counter
 
-sys.dont_write_bytecode = True
-sys.path.insert(0, os.path.join(os.path.dirname(os.path.abspath(__file__)), "..", "examples"))
-from client import Refused, Session
-
-PORT = int(os.environ["PORT"])
-RECORDS = int(os.environ.get("RECORDS", 500_000))
+from harness import LOG, RECORDS, Timer, client, open_session, run_checks, serving, write_catalogue
 
 
 def dating(n):
@@ -37,29 +24,30 @@ def dating(n):
     ][n % 11]
 
 
-def write_catalogue():
+def entries():
+    for n in range(RECORDS):
+        yield {"title": f"Bowl {n * 7919 % RECORDS}", **dating(n)[0]}
+    yield {"title": "Scroll", "date": "1-" * 500_000}
+
+
+def expected_spans():
     """Returns how many objects have each span, and the lines that have a date but no span."""
     spans, unread = Counter(), []
-    with open("objects.jsonl", "w") as file:
-        for n in range(RECORDS):
-            fields, span = dating(n)
-            print(json.dumps({"title": f"Bowl {n * 7919 % RECORDS}", **fields}), file=file)
-            if span:
-                spans[span] += 1
-            elif "date" in fields:
-                unread.append(n + 1)
-        print(json.dumps({"title": "Scroll", "date": "1-" * 500_000}), file=file)
+    for n in range(RECORDS):
+        fields, span = dating(n)
+        if span:
+            spans[span] += 1
+        elif "date" in fields:
+            unread.append(n + 1)
     return spans, unread + [RECORDS + 1]
 
 
 def search(query):
-    """Returns the hit count or the diagnostic's code, and the milliseconds that it took."""
-    start = time.monotonic()
+    """Returns the hit count or the diagnostic's code."""
     try:
-        answer = session.search("s", query)
-    except Refused as reason:
-        answer = " ".join(str(reason).split()[:2])
-    return answer, (time.monotonic() - start) * 1000
+        return session.search("s", query)
+    except client.Refused as reason:
+        return " ".join(str(reason).split()[:2])
 
 
 def every_relation():
@@ -74,9 +62,10 @@ def every_relation():
             (103, lambda first, last: True),
             (104, lambda first, last: low <= first and last <= high),
         ]:
-            hits, took = search(f'@attr 1=30 @attr 2={relation} @attr 4=4 "{term}"')
+            with Timer() as timer:
+                hits = search(f'@attr 1=30 @attr 2={relation} @attr 4=4 "{term}"')
             assert hits == sum(count for span, count in spans.items() if fits(*span)), (term, relation)
-            times.append(took)
+            times.append(timer.seconds * 1000)
     median = sorted(times)[len(times) // 2]
     print(f"a search by period: {median:.1f} ms, and at most {max(times):.1f} ms")
     assert median < 100
@@ -84,32 +73,22 @@ def every_relation():
 
 def most_periods():
     always = "@attr 1=30 @attr 2=103 any"
-    hits, took = search(f"@and {always} " * 100 + always)
-    assert hits == sum(spans.values())
-    print(f"101 periods: {took:.0f} ms")
+    assert search(f"@and {always} " * 100 + always) == sum(spans.values())
 
 
 def longest_terms():
     for term in ["1-" * 32_000, "1-" * 16_000 + "9" * 32_000 + "th century", "b" + " " * 64_000]:
-        assert search(f'@attr 1=30 @attr 2=1 "{term}"')[0] == "diagnostic 126"
+        assert search(f'@attr 1=30 @attr 2=1 "{term}"') == "diagnostic 126"
 
 
-spans, unread = write_catalogue()
-command = [os.environ["PROGRAM"], "--listen", f"127.0.0.1:{PORT}", "--catalogue", "objects.jsonl"]
-started = time.monotonic()
-server = subprocess.Popen(command, stdout=subprocess.PIPE, stderr=subprocess.PIPE, text=True)
-try:
-    assert server.stdout.readline().startswith("listening on")
-    print(f"start: {time.monotonic() - started:.2f} s")
-    session = Session("127.0.0.1", PORT)
-    every_relation()
-    most_periods()
-    longest_terms()
+def lists_the_dates_with_no_span():
+    lines, log = ", ".join(map(str, unread[:20])), LOG.read_text()
+    assert f"{len(unread)} objects have a date but no span, on lines {lines} and others\n" in log
+
+
+spans, unread = expected_spans()
+with serving(write_catalogue(entries())):
+    session = open_session()
+    run_checks(every_relation, most_periods, longest_terms)
     session.close()
-    server.terminate()
-    log = server.communicate(timeout=10)[1]
-    assert server.returncode == 0
-    lines = ", ".join(map(str, unread[:20]))
-    assert f"{len(unread)} objects have a date but no span, on lines {lines} and others\n" in log, log
-finally:
-    server.kill()
+run_checks(lists_the_dates_with_no_span)

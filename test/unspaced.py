@@ -1,23 +1,11 @@
-#!/usr/bin/env python3
-"""Runs the built server on a large Chinese and Japanese catalogue, with the heaviest searches.
-
-PROGRAM is the server and PORT is a free port. RECORDS sets the size of the catalogue.
-"""
+#!/usr/bin/env -S python3 -B
+"""Runs the built server on a large Chinese and Japanese catalogue, with the heaviest searches."""
 import itertools
-import json
-import os
 import random
-import subprocess
-import sys
 import time
 from concurrent.futures import ThreadPoolExecutor
 
-sys.dont_write_bytecode = True
-sys.path.insert(0, os.path.join(os.path.dirname(os.path.abspath(__file__)), "..", "examples"))
-from client import Session
-
-PORT = int(os.environ["PORT"])
-RECORDS = int(os.environ.get("RECORDS", 500_000))
+from harness import RECORDS, open_session, run_checks, serving, write_catalogue
 
 # As in real text, a few of the letters are very common.
 LETTERS = list("の一ー花") + [chr(code) for code in [*range(0x3042, 0x306E), *range(0x5000, 0x6400)]]
@@ -31,26 +19,25 @@ def letters(count):
     return "".join(draw.choices(LETTERS, cum_weights=WEIGHTS, k=count))
 
 
-def write_catalogue():
-    """Returns the titles. Each record has about 30 letters, and the last has a title of 1 MiB."""
-    titles = [f"青花瓷{letters(draw.randint(6, 18))}第{n}号" for n in range(RECORDS)]
-    with open("objects.jsonl", "w", encoding="utf-8") as file:
-        for n, title in enumerate(titles):
-            entry = {
-                "title": title,
-                "maker": f"{letters(2)} {letters(2)}",
-                "date": f"{1000 + n % 1000}年",
-                "materials": f"瓷、釉、{letters(2)}",
-                "location": f"{n % 50}号陈列室" if n % 3 else f"{n % 500}号藏库",
-                "location_is_public": n % 3 != 0,
-            }
-            print(json.dumps(entry, ensure_ascii=False), file=file)
-        print(json.dumps({"title": "巻" * 349_000 + "終"}, ensure_ascii=False), file=file)
-    return titles
+titles = [f"青花瓷{letters(draw.randint(6, 18))}第{n}号" for n in range(RECORDS)]
+
+
+def entries():
+    """Each record has about 30 letters, and the last has a title of 1 MiB."""
+    for n, title in enumerate(titles):
+        yield {
+            "title": title,
+            "maker": f"{letters(2)} {letters(2)}",
+            "date": f"{1000 + n % 1000}年",
+            "materials": f"瓷、釉、{letters(2)}",
+            "location": f"{n % 50}号陈列室" if n % 3 else f"{n % 500}号藏库",
+            "location_is_public": n % 3 != 0,
+        }
+    yield {"title": "巻" * 349_000 + "終"}
 
 
 def search(query):
-    return Session("127.0.0.1", PORT).search("s", query)
+    return open_session().search("s", query)
 
 
 def finds_what_reading_every_title_would():
@@ -88,27 +75,10 @@ def quick_search_beside_heavy_ones():
             each.result()
 
 
-def wait_for_start():
-    assert server.stdout.readline().startswith(b"listening on")
-
-
-CHECKS = [
-    wait_for_start,
-    finds_what_reading_every_title_would,
-    heaviest_search,
-    longest_words,
-    quick_search_beside_heavy_ones,
-]
-
-titles = write_catalogue()
-command = [os.environ["PROGRAM"], "--listen", f"127.0.0.1:{PORT}", "--catalogue", "objects.jsonl"]
-server = subprocess.Popen(command, stdout=subprocess.PIPE)
-try:
-    for check in CHECKS:
-        start = time.monotonic()
-        check()
-        print(f"{check.__name__}: {time.monotonic() - start:.2f} s", flush=True)
-    server.terminate()
-    assert server.wait(10) == 0
-finally:
-    server.kill()
+with serving(write_catalogue(entries())):
+    run_checks(
+        finds_what_reading_every_title_would,
+        heaviest_search,
+        longest_words,
+        quick_search_beside_heavy_ones,
+    )
