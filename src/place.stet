@@ -4,7 +4,10 @@ import unicode
 import ./words { is_apostrophe_letter, is_mark, is_voicing_mark, is_word_char, words_of }
 
 // Gives the same text however a place is punctuated or spaced, except between two digits.
-pub fn place_key(place: Str) -> Text { pieces_of(place).join("") }
+pub fn place_key(place: Str) -> Text {
+  if place.is_empty() { return "" }  // Many locations are, so this shortens start-up.
+  pieces_of(place).join("")
+}
 
 // Whether a reader would see, anywhere in the text, the place that has this key.
 pub fn mentions(text: Str, key: Str) -> Bool {
