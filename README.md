@@ -1,19 +1,52 @@
 # Collection catalogue search target
 
-A Z39.50 server for searching a museum's object records. A client agrees on message sizes, searches by words or by period with AND, OR and AND-NOT, keeps named result sets, and fetches plain-text records in batches. Confidential storage locations are dropped as the file is read, so they can't be shown or searched.
+This server lets researchers search a museum's object records over Z39.50, the protocol that library catalogues use. A client searches by words or by period, combines searches with AND, OR and AND-NOT, saves the matches under a name, and fetches them as plain text. Confidential storage locations are dropped as the catalogue is read, so they can't be shown or searched.
 
 ## Running it
+Build the server, and start it on the sample catalogue of six objects:
 
     stet build
     tmp/main --listen 127.0.0.1:2100 --catalogue examples/objects.jsonl
 
-Then, in another terminal, find the bowls, and those of them that aren't gold:
+It's ready when it prints:
 
-    python3 examples/client.py 127.0.0.1:2100 '@attr 1=4 bowl' '@not @set 1 gold'
+    loaded 6 records
+    listening on 127.0.0.1:2100
+
+In another terminal, use the example client to find the objects with "bowl" in their titles, and then those of them that are silver. Operators come first in its queries, `@attr 1=4` chooses the title, and `@set 1` is what the first query found.
+
+    python3 examples/client.py 127.0.0.1:2100 '@attr 1=4 bowl' '@and @set 1 silver'
+
+It prints:
+
+    set 1: 3 found
+
+    Title: Blue and white bowl
+    Maker: Jingdezhen kilns
+    Date: c. 1720
+    Materials: porcelain, cobalt
+    Location: Gallery 2
+
+    Title: Offering bowl
+    Materials: gold
+
+    Title: Sugar bowl
+    Maker: Hester Bateman
+    Date: 1784
+    Materials: silver
+
+    set 2: 1 found
+
+    Title: Sugar bowl
+    Maker: Hester Bateman
+    Date: 1784
+    Materials: silver
+
+Two of those bowls are kept in vaults. Their records show no location, and a search for `vault` finds nothing.
 
 In another client, choose the database `Default` and the record syntax SUTRS. There's no sign-in and no TLS. The file is read once, so restart the server after changing it. SIGTERM stops it.
 
-These were measured on a machine with 4 cores, for the catalogues of 500,000 records that two of the tests write. Longer records take more.
+These figures were measured on a machine with 4 cores, for the catalogues of 500,000 records that two of the tests write. Longer records take more.
 
 | Catalogue | Start-up | Memory at the peak of start-up | Memory after it | A word that's in every record | The heaviest query tried |
 |-|-|-|-|-|-|
@@ -21,7 +54,7 @@ These were measured on a machine with 4 cores, for the catalogues of 500,000 rec
 | Chinese and Japanese, about 30 letters a record (test/unspaced.py) | 9 s | 880 MB | 790 MB | 10 ms | 2.5 s |
 
 ## The catalogue file
-It's UTF-8, with a JSON object on each line:
+The file is UTF-8, with a JSON object on each line:
 
     {"title": "Teapot", "maker": "Hester Bateman", "date": "1790", "materials": "silver, pearwood", "location": "Gallery 5", "location_is_public": true}
 
@@ -34,7 +67,7 @@ Only `title` is required. **A location is confidential unless `location_is_publi
 
 Those checks recognize a location whatever its case and accents, and with punctuation or spaces added or left out, so "Store B12" is "Store B-12". Between two digits they still separate two numbers, so "Case 1-12" isn't "Case 11-2". In a script that has case, a mention has to begin and end at the edges of words, so "Store" isn't in "Restored", nor "Vault 3" in "Vault 31".
 
-The server can't recognize a location that's worded differently, given only in part, or mentioned in another object's fields, so keep locations out of the public fields.
+The server can't recognize a location that's worded differently, given only in part, or mentioned in another object's fields. It serves the title "Ring (Vault 3)" for a ring in "Vault 3, shelf 12". So keep locations out of the public fields.
 
 A record is sent as a line for each field that it has, such as `Title: Teapot`. Results are in order of title.
 
@@ -99,7 +132,7 @@ With use 30 or 31, these relations read the term as a period, in the same forms.
 Equal with any other structure, or none, searches the date's words. A period counts as one word toward a query's limit. A term that isn't a period gets diagnostic 126, and right truncation 123. On other fields, relations besides equal get 117.
 
 ## The supported subset
-Versions 2 and 3, in BER with definite or indefinite lengths.
+The server speaks versions 2 and 3 of Z39.50, in BER with definite or indefinite lengths.
 
 | Service | What's supported |
 |-|-|
@@ -112,7 +145,7 @@ Any other service, such as Scan, Sort or Delete, is a protocol error, which ends
 
 A term matches a record that has all of its words in the chosen field, in any order, whatever their case and accents. A word is a run of letters and numerals.
 
-A search looks inside Chinese, Japanese, Korean, Thai, Lao, Khmer and Burmese text. There a word may begin and end on either side of any letter, which includes its marks, and the field's spaces don't count beside such a letter. So `北斎` and `葛飾北斎` each find both "葛飾北斎" and "葛飾 北斎", and `1831` finds "1831年". The characters have to stand together and in order, in one field, and punctuation still separates them: `瓷釉` doesn't find "瓷、釉". Numbers and other scripts are matched by whole words, so `12号` doesn't find "第112号". With right truncation, the last word may end anywhere.
+A search looks inside Chinese, Japanese, Korean, Thai, Lao, Khmer and Burmese text, whose letters are called *unspaced* here. There a word may begin and end on either side of any letter, which includes its marks, and the field's spaces don't count beside such a letter. So `北斎` and `葛飾北斎` each find both "葛飾北斎" and "葛飾 北斎", and `1831` finds "1831年". The characters have to stand together and in order, in one field, and punctuation still separates them: `瓷釉` doesn't find "瓷、釉". Numbers and other scripts are matched by whole words, so `12号` doesn't find "第112号". With right truncation, the last word may end anywhere.
 
 Half-width katakana are the same letters as full-width ones, so `ガラス` finds "ｶﾞﾗｽ", and a kana keeps its voicing mark, U+3099 or U+309A, across a space. Hiragana and katakana are different. The signs ʿ (U+02BF) and ʾ (U+02BE) separate words as an apostrophe does, so `abbas` finds "Shah ʿAbbas", and `Qur'an` finds "Qurʾan" though `quran` doesn't. All of that holds for terms, for every field and for the start-up checks, and a record keeps the file's spelling.
 
@@ -138,41 +171,74 @@ Half-width katakana are the same letters as full-width ones, so `ガラス` find
 | Half of those sessions for one address, once three quarters of them are taken | Close, for lack of resources |
 
 ## What's proved, and what's only tested
-These follow the rules in NOTES.md. The proofs trust Stet's libraries, and say nothing of timing. What they say of the catalogue holds for any file that the server accepts. That it accepts a good file is only tested.
+The proofs trust Stet's libraries, and say nothing of timing. What they say of the catalogue holds for any file that the server accepts. They begin at a request that has been decoded, and end at the values that a response is written from and its size in bytes.
 
-1. **Confidential locations.** Proved: each record in the file gives exactly one object, which keeps its `location` only if that's marked public. So two files that differ only in their confidential locations give the same objects. No other code reads a file, and the order of the file's lines doesn't show in the order of the records. Only tested: that a location is confidential by default, and that the log shows none.
+So it's only tested that the server accepts a good file and passes it to each connection, that it reads requests and writes the bytes of responses correctly, and that the limits on a request, the timeouts and shutdown work.
 
-   No proof keeps a confidential location out of the other fields, such as a title or a public previous location. The server checks for that as it starts. Proved: it refuses a public previous location that's the same as any line's confidential location, once both are reduced to their letters and numbers. Only tested: that reduction, and the other checks.
-2. **Sizes.** Proved: the agreed sizes are never larger than the client proposed, and they're the ones that the Init response is made from. No message is over the exceptional size, and only the answer to a Present of one record may be over the preferred size.
-3. **Batches.** Proved: a range that starts inside the named set gets that set's records from the position asked for, in order, unless its count is negative or its format isn't supported. The response stops early only when the next wouldn't fit, never before the first, and says to resume at the next. Only tested: how many records a Search asks for by its set bounds.
-4. **Large records.** Proved: a record is replaced by a diagnostic only if it wouldn't fit in that response by itself. It's 16 if a Present of just that record, with the same reference id, would send it, and otherwise 17.
-5. **Searches.** Proved: a term finds exactly the objects that have its words in its fields, a search saves exactly what AND, OR and AND-NOT make of those, its periods and the saved sets, and the hit count is the size of that set. A search fails only if its database, its set's name or its query is refused, a set that it uses is missing, there's no room for another set, or it's interrupted. Only tested: picking out a field's text and splitting it into words and letters, reading a query and its attributes, and laying out a record's text.
-6. **Result sets.** Proved: a session starts with none and never has more than 256. A request changes only the set that a Search names, and overwrites it only if the client allowed that. The compiler checks that answering a request uses no shared state. That each connection has a session of its own is only tested.
-7. **Other clients.** Proved: no index, range or conversion in src/ can panic. Still checked at run time: five assumptions that are written as `panic`, two counters, the depth of recursion, and each session's limits on memory and processor time. Any of those ends just that connection, or stops the server from starting. Only tested: serving one client while others send garbage, stall, stop reading, run heavy queries or take all the sessions they can.
-8. **Text without spaces.** Proved: once a word and a field have been split into unspaced letters and the words between them, the word is found exactly where those stand side by side and in order in that field. Only tested: the splitting, which decides what's an unspaced letter, which marks go with it, and where spaces and punctuation separate.
-9. **Whole words.** Only tested: that every whole word of a field is still found, and that English, Hebrew, Arabic and Hindi aren't searched inside their words.
-10. **Periods.** Proved: each record has its own object's span, and each relation finds exactly the records whose years fit the period, as the table above words it, and none that has no span. Every span is within the whole range of years, which is how always matches is searched. Only tested: reading the relation and the period from a query.
-11. **Dates.** Proved: an object has exactly the `earliest_year` and `latest_year` that its line gives, and no span runs backwards, begins or ends in a year 0, or is outside the limits. Only tested: reading a span from a date, that a date which can't be read in full has none, and that the line's years outrank its date.
-12. **Spans and confidential locations.** Proved: two files that differ only in their confidential locations give the same objects and line numbers, which are all that spans and the start-up message are made from. Only tested: what that message says.
-13. **Previous locations.** Proved: an object has exactly the previous location that its line gives if that's marked public, and otherwise none. So two files that differ only in their unmarked previous locations give the same objects. What's proved in 5 and 8 holds for this field too. Only tested: that use 5001 searches it, that a search of any field includes it, and the `Previously` line.
-14. **Files without previous locations.** Only tested: that the field changes none of their records or matches.
-15. **Unmarked previous locations.** Proved: that they change no object, as in 13. Only tested: that a line with no mark counts as unmarked, and that such a location never gets a file refused.
-16. **Punctuation in a confidential location.** Only tested: with drawn spellings in many scripts, and every short case against a plain model.
-17. **Half-width katakana.** Only tested: that every pair of them gives the same words as at full width.
+### Are confidential locations kept from the public?
+**It's proved** that each record in the file gives exactly one object, which has its line's location or previous location if that's marked public, and otherwise doesn't. So two files that differ only in their unmarked locations give the same objects and line numbers, which are all that records, spans and the start-up message are made from. No other code reads a file, and the order of the file's lines doesn't show in the order of the records.
 
-The proofs begin at a request that has been decoded, and end at the values that a response is written from and its size in bytes. Reading requests and the bytes of responses are only tested, against a client with its own BER code. So are main's passing the loaded catalogue to each connection, the limits on a request, timeouts and shutdown.
+No proof keeps a confidential location out of the other fields, such as a title. The server checks for that as it starts, and just one of those checks is proved: it refuses a public previous location that's the same as any line's confidential location, once both are reduced to their letters and numbers.
 
-Generated sessions are compared with a plain model, and with the same catalogue after its confidential objects have moved, including objects that look alike. Searches of unspaced text are compared with a model that reads a character at a time. test/load.py runs the built server with 500,000 records and 100 clients, test/unspaced.py with as many in Chinese and Japanese, test/periods.py with as many dated in every form, and test/crowding.py fills it from one address. It hasn't been tried with anyone else's Z39.50 client.
+**Only tests** cover that reduction and the other checks, with drawn punctuation in many scripts and with every short case against a plain model. It's also only tested that a missing mark counts as not public, that an unmarked previous location never gets a file refused, and that the log shows no location.
 
-## The source
+### Does a search find the right objects?
+**It's proved** that:
+- A term finds exactly the objects that have its words in its fields, the previous location included. A word of unspaced text is found exactly where its parts stand side by side and in order in one field, once both have been split.
+- Each relation finds exactly the records whose years fit the period, as the table above words it, and none that has no span. Each record has its own object's span, and every span is within the whole range of years, which is how always matches is searched.
+- An object has exactly the `earliest_year` and `latest_year` that its line gives. No span runs backwards, begins or ends in a year 0, or is outside the limits.
+- A search saves exactly what AND, OR and AND-NOT make of its terms, its periods and the saved sets, and the hit count is the size of that set.
+- A search fails only if its database, its set's name or its query is refused, a set that it uses is missing, there's no room for another set, or it's interrupted.
+
+**Only tests** cover:
+- reading a query, including the fields, the relation and the period that it asks for
+- picking out a field's text and splitting it into words and letters. That decides which spellings are alike, such as katakana at either width, what's an unspaced letter, which marks go with it, and where spaces and punctuation separate
+- that every whole word of a field is found, and that English, Hebrew, Arabic and Hindi aren't searched inside their words
+- reading a span from a date, that a date which can't be read in full has none and is listed at start-up, and that a line's years outrank its date
+
+### Does a client get every record, within the sizes that it agreed to?
+**It's proved** that:
+- The agreed sizes are never larger than the client proposed, and they're the ones that the Init response is made from. No message is over the exceptional size, and only the answer to a Present of one record may be over the preferred size.
+- A range that starts inside the named set gets that set's records from the position asked for, in order, unless its count is negative or its format isn't supported. The response stops early only when the next wouldn't fit, never before the first, and says to resume at the next.
+- A record is replaced by a diagnostic only if it wouldn't fit in that response by itself. It's 16 if a Present of just that record, with the same reference id, would send it, and otherwise 17.
+
+**Only tests** cover the layout of a record's text, and how many records a Search asks for by its set bounds.
+
+### Can one client disturb another?
+**It's proved** that a session starts with no result sets and never has more than 256. A request changes only the set that a Search names, and overwrites it only if the client allowed that. The compiler checks that answering a request uses no shared state.
+
+It's also proved that no index, range or conversion in src/ can panic. Some things are still checked at run time: five assumptions that are written as `panic`, two counters, the depth of recursion, and each session's limits on memory and processor time. Any of those ends just that connection, or stops the server from starting.
+
+**Only tests** show that each connection has a session of its own, and that a client is served while others send garbage, stall, stop reading, run heavy queries or take all the sessions they can.
+
+## Working on it
+These commands check the proofs, and run all of the tests:
+
+    stet prove --thorough
+    stet test --thorough --scripts
+
+A module's tests are beside it, and those in src/scenarios/ run the whole server on a simulated network. Generated sessions are compared with a plain model, and with the same catalogue after its confidential objects have moved. Searches of unspaced text are compared with a model that reads a character at a time. The tests' client has its own BER code, but the server hasn't been tried with anyone else's Z39.50 client.
+
 | In src/ | Job |
 |-|-|
 | main, talk | Options, and each connection's loop |
 | inventory, object | The file, and what of it is public |
+| place | Recognizing a confidential location, however it's written |
 | catalogue, word_index, words | The records, and finding a term |
 | span, dates | Spans of years and how they compare, and reading one from a date |
 | run_index | Finding a word of several unspaced letters. Its lemmas are in src/proofs/ |
 | record_set | A set of records, its size and its pages. Its lemmas are in src/proofs/ |
-| ber, request, rpn, response, diagnostic | The wire format |
+| ber, request, response, diagnostic | The wire format |
+| rpn, attributes | Reading a query, and what its Bib-1 attributes mean |
 | agreement, session, query | Init, result sets and Boolean queries |
 | retrieval, batch | Choosing the records that fit in a response |
+
+The scripts in test/ run the built server, which harness.py starts and stops for them.
+
+| In test/ | What it tries |
+|-|-|
+| load.py | 500,000 records, the largest requests and 100 clients |
+| unspaced.py | 500,000 records in Chinese and Japanese |
+| periods.py | 500,000 records dated in every form |
+| crowding.py | Taking every session from one address |
+| example_client.py | The example client, and the searches shown above |

@@ -6,8 +6,8 @@ import sys
 from harness import ADDRESS, EXAMPLES, SAMPLE, run_checks, serving
 
 
-def run_client(query):
-    command = [sys.executable, EXAMPLES / "client.py", ADDRESS, query]
+def run_client(*queries):
+    command = [sys.executable, EXAMPLES / "client.py", ADDRESS, *queries]
     return subprocess.run(command, capture_output=True, text=True, timeout=60)
 
 
@@ -22,7 +22,18 @@ def several_words_need_quotes():
     check_refused("silver bowl")
 
 
-def readme_searches_by_period():
+def readme_searches():
+    sugar_bowl = "Title: Sugar bowl\nMaker: Hester Bateman\nDate: 1784\nMaterials: silver"
+    assert run_client("@attr 1=4 bowl", "@and @set 1 silver").stdout.strip().split("\n\n") == [
+        "set 1: 3 found",
+        "Title: Blue and white bowl\nMaker: Jingdezhen kilns\nDate: c. 1720\n"
+        "Materials: porcelain, cobalt\nLocation: Gallery 2",
+        "Title: Offering bowl\nMaterials: gold",
+        sugar_bowl,
+        "set 2: 1 found",
+        sugar_bowl,
+    ]
+    assert run_client("vault").stdout.startswith("set 1: 0 found")
     assert "Blue and white bowl" in run_client("@and @attr 1=4 bowl @attr 1=30 @attr 4=4 1700-1750").stdout
     assert run_client('@attr 1=30 @attr 2=104 "18th century"').stdout.startswith("set 1: 3 found")
 
@@ -42,4 +53,4 @@ def unreadable_queries():
 
 
 with serving(SAMPLE):
-    run_checks(several_words_need_quotes, readme_searches_by_period, unreadable_queries)
+    run_checks(several_words_need_quotes, readme_searches, unreadable_queries)
